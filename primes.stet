@@ -1,0 +1,3 @@
+// Primes, factors, divisors and totients, exact for every u64.
+
+pub module
