@@ -1,0 +1,72 @@
+// The Miller-Rabin test, with the first twelve primes as its bases.
+//
+// The least composite that passes for all twelve is 318,665,857,834,031,151,167,461 (Sorenson and
+// Webster, "Strong pseudoprimes to twelve prime bases", 2017), so the test is exact for a u64.
+
+import arrays
+import ./montgomery { Modulus }
+import ./small_primes
+
+// Base 2 is tried by itself, before these.
+const odd_bases: [u64; 11] = [3, 5, 7, 11, 13, 17, 19, 23, 29, 31, 37]
+
+pub fn is_prime(n: u64) -> Bool {
+  if n < 2 { return false }
+  if n % 2 == 0 { return n == 2 }
+
+  // Miller-Rabin would reject a prime that is one of its own bases.
+  for prime in small_primes.odd_primes[..odd_bases.size] {
+    if prime.divides(n) { return n == prime.value }
+  }
+
+  if n < 41 * 41 { return true }  // 41 is the least prime that hasn't been tried.
+
+  modulus = Modulus(n)
+  twos = (n - 1).trailing_zeros()
+  exponent = (n - 1) >> twos
+
+  // Nearly every composite is caught by the first base, and never pays for the rest.
+  looks_prime(modulus, power_of_two(modulus, exponent), twos)
+    and powers_of_odd_bases(modulus, exponent).all(power => looks_prime(modulus, power, twos))
+}
+
+// Takes a base to the power d, where n - 1 is d * 2^twos. If n is prime, then either that power is
+// 1, or it's -1 before it has been squared `twos` times.
+fn looks_prime(modulus: Modulus, power: u64, twos: Int) -> Bool {
+  if power == modulus.one { return true }
+
+  minus_one = modulus.subtract(0, modulus.one)
+  var square = power
+  for _ in 0..twos {
+    if square == minus_one { return true }
+    square = modulus.multiply(square, square)
+  }
+
+  false
+}
+
+fn power_of_two(modulus: Modulus, exponent: u64) -> u64 {
+  var power = modulus.one
+  for bit in reverse 0..exponent.bit_width() {
+    power = modulus.multiply(power, power)
+
+    // A mask chooses whether to double, since a branch would be mispredicted half the time.
+    power = modulus.add(power, power & (0 -% ((exponent >> bit) & 1)))
+  }
+
+  power
+}
+
+// The powers are raised side by side, so that the processor can overlap their multiplications.
+fn powers_of_odd_bases(modulus: Modulus, exponent: u64) -> [u64; 11] {
+  bases = arrays.map(odd_bases, base => modulus.form_of(base))
+  var powers = [modulus.one; 11]
+  for bit in reverse 0..exponent.bit_width() {
+    for edit power in powers { power = modulus.multiply(power, power) }
+    if (exponent >> bit) & 1 == 1 {
+      for i in 0..bases.size { powers[i] = modulus.multiply(powers[i], bases[i]) }
+    }
+  }
+
+  powers
+}

@@ -1,0 +1,22 @@
+// Slow and obvious versions, written from the definitions. They call nothing of the package's.
+
+pub fn is_prime(n: u64) -> Bool {
+  var divisor: u64 = 2
+  while divisor <= n / divisor {
+    if n % divisor == 0 { return false }
+    divisor += 1
+  }
+
+  n >= 2
+}
+
+pub fn primes_between(low: u64, high: u64) -> List<u64> {
+  var found = List<u64>()
+  for n in low..=high {
+    if is_prime(n) { found.push(n) }
+  }
+
+  found
+}
+
+pub fn multiply_modulo(a: u64, b: u64, n: u64) -> u64 { (a.mul_high(b) % n).div_wide(a *% b, n).1 }
