@@ -1,0 +1,95 @@
+// Splits a composite number by Pollard's rho, with Brent's way of finding a cycle.
+//
+// The walk x -> x^2 + c repeats modulo a prime factor p after about sqrt(p) steps. Two of its
+// positions then differ by a multiple of p, which a gcd with n reveals.
+
+import ./montgomery { Modulus }
+
+// One gcd covers this many steps.
+const batch_size = 256
+
+// The last lap is 2^22 steps. A walk modulo a 32-bit prime repeats after about 2^16.
+const last_lap = 22
+
+// Returns a divisor of n other than 1 and n, or none if n is prime. Only call it on a number that's
+// known to be composite, since it takes a minute to give up on a large prime.
+pub fn find_divisor(n: u64, attempts: u8 = 32) -> u64? {
+  require n > 1 and n % 2 == 1
+
+  // A square gives the walks only one prime to find, so it would be their slowest case.
+  root = n.isqrt()
+  if root * root == n { return root }
+
+  modulus = Modulus(n)
+  for attempt in 0..attempts {
+    if try_walks(modulus, attempt) is some(divisor) { return divisor }
+  }
+
+  // No input is known to get this far, but nothing says that rho has to succeed.
+  for divisor in 3..=root by 2 {
+    if n % divisor == 0 { return divisor }
+  }
+
+  none
+}
+
+// Two walks take little longer than one, as the processor overlaps them, and one of two repeats
+// sooner.
+type Walks { positions: [u64; 2], increments: [u64; 2] }
+
+inline fn Walks.step(edit self, modulus: Modulus) {
+  for i in 0..2 {
+    @positions[i] = modulus.add(modulus.multiply(@positions[i], @positions[i]), @increments[i])
+  }
+}
+
+// Returns none if a walk repeats modulo all of n's factors at once. Each attempt has its own walks.
+fn try_walks(modulus: Modulus, attempt: u8) -> u64? {
+  increment = 2 * u64(attempt) + 1
+  var walks = Walks {
+    positions: [modulus.form_of(2); 2],
+    increments: [modulus.form_of(increment), modulus.form_of(increment + 1)],
+  }
+
+  for lap in 4..=last_lap {
+    steps = 1 << lap
+    marks = walks.positions
+
+    // A cycle that is shorter than the lap has a multiple in the second stretch, so the first
+    // stretch needs no comparisons.
+    for _ in 0..steps { walks.step(modulus) }
+    for _ in 0..steps by batch_size {
+      divisor = search_batch(modulus, edit walks, marks, min(steps, batch_size))
+      if divisor == modulus.n { return none }
+      if divisor > 1 { return divisor }
+    }
+  }
+
+  none
+}
+
+// Takes some steps, and returns a divisor of n that the distances from the marks reveal. That's 1
+// if neither walk has repeated.
+fn search_batch(modulus: Modulus, edit walks: Walks, marks: [u64; 2], steps: Int) -> u64 {
+  var replay = copy walks, products = [modulus.one; 2]
+  for _ in 0..steps {
+    walks.step(modulus)
+    for i in 0..2 {
+      products[i] = modulus.multiply(products[i], modulus.subtract(walks.positions[i], marks[i]))
+    }
+  }
+
+  divisor = modulus.multiply(products[0], products[1]).gcd(modulus.n)
+  if divisor != modulus.n { return divisor }
+
+  // The batch caught every factor, so look for the step that caught the first.
+  for _ in 0..steps {
+    replay.step(modulus)
+    for i in 0..2 {
+      first = modulus.subtract(replay.positions[i], marks[i]).gcd(modulus.n)
+      if first > 1 { return first }
+    }
+  }
+
+  modulus.n
+}
