@@ -2,7 +2,17 @@
 
 pub module
 
+import ./src/factoring
 import ./src/primality
+
+// The failure of a call that needs the factors of zero, which no primes multiply to.
+pub data Zero {}
+
+Zero is Shown {
+  fn text(self) -> Text { "zero has no prime factorisation" }
+}
+
+pub data PrimePower { prime: u64, exponent: Int }
 
 // Whether n is prime. Zero and one aren't.
 pub fn is_prime(n: u64) -> Bool { primality.is_prime(n) }
@@ -24,4 +34,24 @@ pub fn at_most(n: u64) -> u64? {
   }
 
   none
+}
+
+// Returns n's prime factors in ascending order, with repeats, so 12 gives [2, 2, 3]. One has none.
+pub fn factors(n: u64) -> List<u64> fails Zero {
+  if n == 0 { fail Zero {} }
+  factoring.factors(n)
+}
+
+// Returns each of n's prime factors once, in ascending order, with the number of times it occurs.
+pub fn prime_powers(n: u64) -> List<PrimePower> fails Zero {
+  var powers = List<PrimePower>()
+  for prime in factors(n) {
+    if edit powers.last() is some(last) and last.prime == prime {
+      last.exponent += 1
+    } else {
+      powers.push(PrimePower { prime, exponent: 1 })
+    }
+  }
+
+  powers
 }

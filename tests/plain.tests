@@ -20,3 +20,18 @@ pub fn primes_between(low: u64, high: u64) -> List<u64> {
 }
 
 pub fn multiply_modulo(a: u64, b: u64, n: u64) -> u64 { (a.mul_high(b) % n).div_wide(a *% b, n).1 }
+
+pub fn factors(n: u64) -> List<u64> {
+  var found = List<u64>(), rest = n, divisor: u64 = 2
+  while divisor <= rest / divisor {
+    if rest % divisor == 0 {
+      found.push(divisor)
+      rest /= divisor
+    } else {
+      divisor += 1
+    }
+  }
+
+  if rest > 1 { found.push(rest) }
+  found
+}
