@@ -2,6 +2,7 @@
 
 pub module
 
+import ./src/arithmetic
 import ./src/factoring
 import ./src/primality
 
@@ -55,3 +56,9 @@ pub fn prime_powers(n: u64) -> List<PrimePower> fails Zero {
 
   powers
 }
+
+// Returns every divisor of n in ascending order, from 1 to n. No u64 has more than 184,320.
+pub fn divisors(n: u64) -> List<u64> fails Zero { arithmetic.divisors(factors(n)) }
+
+// Euler's totient: how many of the numbers from 1 to n share no prime factor with n.
+pub fn totient(n: u64) -> u64 fails Zero { arithmetic.totient(factors(n)) }

@@ -35,3 +35,21 @@ pub fn factors(n: u64) -> List<u64> {
   if rest > 1 { found.push(rest) }
   found
 }
+
+pub fn divisors(n: u64) -> List<u64> {
+  var found = List<u64>()
+  for divisor in 1..=n {
+    if n % divisor == 0 { found.push(divisor) }
+  }
+
+  found
+}
+
+pub fn totient(n: u64) -> u64 {
+  var count: u64 = 0
+  for other in 1..=n {
+    if other.gcd(n) == 1 { count += 1 }
+  }
+
+  count
+}
