@@ -1,0 +1,87 @@
+// A range of numbers as a bitmap, from which the multiples of primes can be crossed off.
+//
+// Only 8 of every 30 numbers are coprime to 2, 3 and 5, so one byte covers a turn of 30. Positions
+// count turns and not numbers, which also keeps them far from overflowing at the top of a u64.
+
+pub const turn_size = 30
+
+// The numbers that a byte's bits stand for, within its turn.
+const spokes: [u8; 8] = [1, 7, 11, 13, 17, 19, 23, 29]
+
+// For each number within a turn, the mask that clears its bit, if it has one.
+const masks: List<u8> = List.filled_by(turn_size, n => {
+  if spokes.find(u8(n)) is some(bit) { ~(u8(1) << bit) } else { 0xff }
+})
+
+// Zeros after the last turn, so that any turn can be read as the start of a word.
+const padding = 8
+
+pub type Segment { first_turn: Int = 0, high: u64 = 0, bytes: List<u8> = [] }
+
+pub fn Segment.new() -> Segment { Segment {} }
+
+// Starts again with every number in low..=high that's coprime to 30. The memory is reused.
+pub fn Segment.reset(edit self, low: u64, high: u64) {
+  require low <= high
+
+  @first_turn = Int(low / turn_size)
+  @high = high
+  @bytes.clear()
+  @bytes.grow_by(Int(high / turn_size) - @first_turn + 1, 0xff)
+  @bytes.grow_by(padding, 0)
+  for before in 0..Int(low % turn_size) { @bytes[0] &= masks[before] }
+}
+
+pub fn Segment.turn_count(self) -> Int { max(@bytes.size - padding, 0) }
+
+// Returns the next number that hasn't been crossed off, and moves the cursor past it. A cursor
+// starts at 0.
+pub inline fn Segment.next(self, edit cursor: Int) -> u64? {
+  while @bytes.le64(cursor >> 3) is some(word) {
+    bits = word >> (cursor & 7)
+    if bits == 0 {
+      cursor = (cursor & ~7) + 64
+      continue
+    }
+
+    bit = cursor + bits.trailing_zeros()
+    cursor = bit + 1
+
+    // The last turn may reach past `high`, and even past the largest u64.
+    number = i128(@first_turn + (bit >> 3)) * turn_size + spokes[bit & 7]
+    return if number <= @high { u64(number) } else { none }
+  }
+
+  none
+}
+
+// Crosses off a prime's multiples, from its square on, in the segment's turns from..to.
+pub fn Segment.cross_off(edit self, prime: u32, from: Int, to: Int) {
+  require prime >= 7
+
+  stride = Int(prime)
+  start = max(from, Int(u64(prime) * prime / turn_size) - @first_turn)
+  if start >= to { return }
+
+  // The multiples that have a bit are prime * (30 * k + spoke). Those of one spoke come every
+  // `prime` turns, and always at the same bit.
+  phase = (@first_turn + start) % stride
+  var offsets = [0; 8], spoke_masks = [u8(0); 8]
+  for i in 0..8 {
+    multiple = stride * spokes[i]
+    offset = multiple / turn_size - phase
+    offsets[i] = if offset < 0 { offset + stride } else { offset }
+    spoke_masks[i] = masks[multiple % turn_size]
+  }
+
+  edit turns = @bytes[start..to]
+  var at = 0
+  while at + stride <= turns.size {
+    for i in 0..8 { turns[at + offsets[i]] &= spoke_masks[i] }
+    at += stride
+  }
+
+  for i in 0..8 {
+    if at + offsets[i] < turns.size { turns[at + offsets[i]] &= spoke_masks[i] }
+  }
+}
