@@ -5,6 +5,7 @@ pub module
 import ./src/arithmetic
 import ./src/factoring
 import ./src/primality
+import ./src/sieve
 
 // The failure of a call that needs the factors of zero, which no primes multiply to.
 pub data Zero {}
@@ -14,6 +15,9 @@ Zero is Shown {
 }
 
 pub data PrimePower { prime: u64, exponent: Int }
+
+// An iterator over the primes in a range.
+pub type Primes = sieve.Primes
 
 // Whether n is prime. Zero and one aren't.
 pub fn is_prime(n: u64) -> Bool { primality.is_prime(n) }
@@ -36,6 +40,11 @@ pub fn at_most(n: u64) -> u64? {
 
   none
 }
+
+// Returns the primes from low to high, including both, in ascending order. There are none if low is
+// above high. They're found as they're asked for, in a few megabytes whatever the range, so loop
+// over them with `for`, or call `list()` or `count()`.
+pub fn between(low: u64, high: u64) -> Primes { sieve.between(low, high) }
 
 // Returns n's prime factors in ascending order, with repeats, so 12 gives [2, 2, 3]. One has none.
 pub fn factors(n: u64) -> List<u64> fails Zero {

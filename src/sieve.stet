@@ -1,0 +1,107 @@
+// A segmented sieve of Eratosthenes, whose memory doesn't depend on the range.
+//
+// To sieve near 2^64 completely would take all 203 million primes below 2^32. So a segment is only
+// sieved by the primes up to some depth, and Miller-Rabin decides on the numbers that are left
+// above that depth's square.
+//
+// Segments start small and double, and the depth grows with them, so a caller who only wants a few
+// primes pays for only a few.
+
+import ./primality
+import ./segment { Segment, turn_size }
+
+// Sizes are in turns, which take a byte each. Tests use smaller ones.
+data Tuning {
+  first_segment: u32 = 16,
+  // This fits in a level 2 cache, and a block fits in level 1.
+  max_segment: u32 = 1 << 20,
+  block: u32 = 1 << 15,
+  // The primes up to this depth take 2.2 MB, and sieve the numbers up to 2^52 completely.
+  max_depth: u32 = 1 << 26,
+  // Past this depth for each of its turns, a segment is quicker to test than to sieve.
+  depth_per_turn: u32 = 256,
+}
+
+// The primes in a range, in ascending order. They're found as they're asked for.
+pub type Primes {
+  // The numbers that come after the current segment, from `low` to `high`.
+  low: u64?,
+  high: u64,
+  segment: Segment = Segment(),
+  cursor: Int = 0,
+  // What's left of the segment is known to be prime if it's no more than this.
+  certain_to: u64 = 0,
+  // The primes from 7 to `known_to`, which segments are sieved by.
+  known: Segment = Segment(),
+  known_to: u32 = 0,
+  tuning: Tuning = Tuning {},
+}
+
+pub fn between(low: u64, high: u64) -> Primes { Primes { low, high } }
+
+pub Primes is Iterator {
+  fn next(edit self) -> u64? {
+    loop {
+      while @segment.next(edit @cursor) is some(candidate) {
+        if candidate <= @certain_to or primality.is_prime(candidate) { return candidate }
+      }
+
+      low = try @low
+      if low > @high { return none }
+
+      // A segment has no bits for 2, 3 and 5.
+      if low < 7 {
+        @low = low + 1
+        if low is 2 | 3 | 5 { return low }
+      } else {
+        @sieve_segment(low)
+      }
+    }
+  }
+}
+
+fn Primes.sieve_segment(edit self, low: u64) {
+  turns = (2 * @segment.turn_count()).clamp(@tuning.first_segment, @tuning.max_segment)
+  high = u64(min((i128(low / turn_size) + turns) * turn_size - 1, @high))
+  @low = high.checked_add(1)
+  @segment.reset(low, high)
+  @cursor = 0
+
+  affordable = min(u64(@segment.turn_count()) * @tuning.depth_per_turn, @tuning.max_depth)
+  depth = u32(min(high.isqrt(), affordable))
+  @find_primes_to(depth)
+  cross_off_all(edit @segment, @known, depth, @tuning.block)
+
+  // A composite that's left has two factors above the depth, so it's at least (depth + 1)^2.
+  @certain_to = u64(depth) * (u64(depth) + 2)
+}
+
+fn Primes.find_primes_to(edit self, depth: u32) {
+  if depth < 7 or depth <= @known_to { return }
+
+  // Doubling keeps the work of starting over in proportion to the final depth.
+  @known_to = max(depth, min(@known_to.saturating_mul(2), @tuning.max_depth))
+  @known.reset(7, @known_to)
+  var cursor = 0
+  while @known.next(edit cursor) is some(prime) and prime * prime <= @known_to {
+    @known.cross_off(u32(prime), 0, @known.turn_count())
+  }
+}
+
+// Crosses off the multiples of the known primes that are no more than `depth`.
+fn cross_off_all(edit segment: Segment, known: Segment, depth: u32, block: u32) {
+  // A small prime hits every cache line, so all the small ones finish one block before the next.
+  small = min(block / 8, depth)
+  for from in 0..segment.turn_count() by Int(block) {
+    to = min(from + block, segment.turn_count())
+    var cursor = 0
+    while known.next(edit cursor) is some(prime) and prime <= small {
+      segment.cross_off(u32(prime), from, to)
+    }
+  }
+
+  var cursor = 0
+  while known.next(edit cursor) is some(prime) and prime <= depth {
+    if prime > small { segment.cross_off(u32(prime), 0, segment.turn_count()) }
+  }
+}

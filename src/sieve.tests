@@ -1,0 +1,41 @@
+import ../tests/plain
+
+// With these, a short range has many segments and blocks, and needs both sieving and testing.
+fn tiny_tuning(max_segment: u8, block: u8, max_depth: u8) -> Tuning {
+  Tuning {
+    first_segment: 1,
+    max_segment: u32(max_segment) + 1,
+    block: u32(block) + 1,
+    max_depth,
+    depth_per_turn: 8,
+  }
+}
+
+test "any tuning finds the primes that trial division does" (low: u16, sizes: (u8, u8, u8)) {
+  high = u64(low) + 4000
+  sieve = Primes { low: u64(low), high, tuning: tiny_tuning(sizes.0, sizes.1, sizes.2) }
+  expect sieve.list() == plain.primes_between(low, high)
+}
+
+test "the square of the first prime past the depth isn't taken for a prime" {
+  tuning = tiny_tuning(255, 255, u8(each(0..45)))
+  expect Primes { low: 0, high: 2500, tuning }.list() == plain.primes_between(0, 2500)
+}
+
+test "memory stays within the tuning's limits, up to the last number" (sizes: (u8, u8, u8)) {
+  tuning = tiny_tuning(sizes.0, sizes.1, sizes.2)
+  var sieve = Primes { low: u64.max_value() - 1000, high: u64.max_value(), tuning }, count = 0
+  while sieve.next() is not none {
+    count += 1
+    expect sieve.segment.turn_count() <= tuning.max_segment
+    expect sieve.known.turn_count() <= tuning.max_depth / turn_size + 1
+  }
+
+  expect count == 21
+}
+
+// Miller-Rabin would hide a sieve that stopped short, apart from the time that it takes.
+test "a wide range of low numbers is sieved completely" {
+  var sieve = between(0, 100_000)
+  while sieve.next() is some(prime) { expect prime < 7 or prime <= sieve.certain_to }
+}

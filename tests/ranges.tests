@@ -1,0 +1,47 @@
+import primes
+import ./plain
+
+const top = u64.max_value()
+
+expect primes.between(0, 30).list() == [2, 3, 5, 7, 11, 13, 17, 19, 23, 29]
+expect primes.between(0, 1_000_000).count() == 78_498
+expect primes.between(top - 100, top).list() == [top - 94, top - 82, top - 58]
+expect primes.between(top, top).count() == 0 and primes.between(top, 0).count() == 0
+
+// These would never finish if the whole range were sieved first.
+expect primes.between(0, top).get(999) == 7919
+expect primes.between(1 << 63, top).first() == (1 << 63) + 29
+
+test "both ends count, and a backward range is empty" {
+  for low in u64(0)..65 {
+    for high in u64(0)..65 {
+      expect primes.between(low, high).list() == plain.primes_between(low, high)
+    }
+  }
+}
+
+test "a range has the primes that trial division finds" (seed: u32, width: u8) {
+  low = u64(seed % 50_000_000)
+  high = low + 4 * u64(width)
+  expect primes.between(low, high).list() == plain.primes_between(low, high)
+}
+
+test "at any height, the sieve and the primality test agree" (seed: u64, width: u8) {
+  for low in [seed, ~seed] {
+    high = low.saturating_add(4 * u64(width))
+    var expected = List<u64>()
+    for n in low..=high {
+      if primes.is_prime(n) { expected.push(n) }
+    }
+
+    expect primes.between(low, high).list() == expected
+  }
+}
+
+test "a range that has ended stays ended" {
+  var range = primes.between(each(u64(0), 90, top - 70), each(u64(0), 100))
+  var last = primes.between(top - 70, top)
+  while range.next() is not none {}
+  expect last.next() == top - 58
+  for _ in 0..100 { expect range.next() is none and last.next() is none }
+}
