@@ -3,6 +3,8 @@
 // Only 8 of every 30 numbers are coprime to 2, 3 and 5, so one byte covers a turn of 30. Positions
 // count turns and not numbers, which also keeps them far from overflowing at the top of a u64.
 
+import arrays
+
 pub const turn_size = 30
 
 // The numbers that a byte's bits stand for, within its turn.
@@ -11,6 +13,14 @@ const spokes: [u8; 8] = [1, 7, 11, 13, 17, 19, 23, 29]
 // For each number within a turn, the mask that clears its bit, if it has one.
 const masks: List<u8> = List.filled_by(turn_size, n => {
   if spokes.find(u8(n)) is some(bit) { ~(u8(1) << bit) } else { 0xff }
+})
+
+// Where a number within a turn lands when it's multiplied by each spoke.
+data Landings { turns: [u8; 8], masks: [u8; 8] }
+
+const landings: List<Landings> = List.filled_by(turn_size, n => Landings {
+  turns: arrays.map(spokes, spoke => u8(n * spoke / turn_size)),
+  masks: arrays.map(spokes, spoke => masks[n * spoke % turn_size]),
 })
 
 // Zeros after the last turn, so that any turn can be read as the start of a word.
@@ -66,22 +76,21 @@ pub fn Segment.cross_off(edit self, prime: u32, from: Int, to: Int) {
   // The multiples that have a bit are prime * (30 * k + spoke). Those of one spoke come every
   // `prime` turns, and always at the same bit.
   phase = (@first_turn + start) % stride
-  var offsets = [0; 8], spoke_masks = [u8(0); 8]
+  landing = landings[prime % turn_size]
+  var offsets = [0; 8]
   for i in 0..8 {
-    multiple = stride * spokes[i]
-    offset = multiple / turn_size - phase
+    offset = Int(prime / turn_size) * spokes[i] + landing.turns[i] - phase
     offsets[i] = if offset < 0 { offset + stride } else { offset }
-    spoke_masks[i] = masks[multiple % turn_size]
   }
 
   edit turns = @bytes[start..to]
   var at = 0
   while at + stride <= turns.size {
-    for i in 0..8 { turns[at + offsets[i]] &= spoke_masks[i] }
+    for i in 0..8 { turns[at + offsets[i]] &= landing.masks[i] }
     at += stride
   }
 
   for i in 0..8 {
-    if at + offsets[i] < turns.size { turns[at + offsets[i]] &= spoke_masks[i] }
+    if at + offsets[i] < turns.size { turns[at + offsets[i]] &= landing.masks[i] }
   }
 }
