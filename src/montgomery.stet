@@ -3,16 +3,21 @@
 // A number x is kept as x * 2^64 % n, its Montgomery form. Sums and comparisons work on that form
 // as they would on x, and a product takes three multiplications.
 
+part proofs/montgomery
+
 pub type Modulus {
   pub readonly n: u64,
   // n's inverse modulo 2^64.
   inverse: u64,
   // The Montgomery form of 1.
   pub readonly one: u64,
-}
+} where 1 < n and one < n
+  claim @n *% @inverse == 1
+  claim @one == (1 << 64) % @n
 
 pub fn Modulus.new(n: u64) -> Modulus {
   require n > 1 and n % 2 == 1
+  claim result.n == n
 
   Modulus { n, inverse: word_inverse(n), one: (0 -% n) % n }
 }
@@ -20,27 +25,53 @@ pub fn Modulus.new(n: u64) -> Modulus {
 // Returns the number whose product with an odd one wraps around to 1.
 pub fn word_inverse(odd: u64) -> u64 {
   require odd % 2 == 1
+  claim odd *% result == 1
 
-  // This is right in its low 5 bits, and each of Newton's steps doubles that count.
-  var inverse = (odd *% 3) ^ 2
-  for _ in 0..4 { inverse = inverse *% (2 -% odd *% inverse) }
+  // An odd number is its own inverse in the low 2 bits, and each of Newton's steps doubles that.
+  var inverse = odd
+  proof odd_square(odd)
+  for step in 0..5 {
+    invariant (odd * inverse) % right_below(step) == 1
+
+    proof newton_step(odd, inverse, step)
+    inverse = inverse *% (2 -% odd *% inverse)
+  }
+
   inverse
 }
 
 // Returns the Montgomery form of x.
-pub fn Modulus.form_of(self, x: u64) -> u64 { (x % @n).div_wide(0, @n).1 }
+pub fn Modulus.form_of(self, x: u64) -> u64 {
+  claim result < @n
+  claim result == (x % @n * (1 << 64)) % @n
 
-// The operands of these three must be less than n, and the result then is too.
+  (x % @n).div_wide(0, @n).1
+}
 
-pub inline fn Modulus.add(self, a: u64, b: u64) -> u64 { @subtract(a, @n - b) }
+pub inline fn Modulus.add(self, a: u64, b: u64) -> u64 {
+  proved require a < @n and b < @n
+  claim result < @n
+  claim result == (a + b) % @n
+
+  @subtract(a, @n - b)
+}
 
 pub inline fn Modulus.subtract(self, a: u64, b: u64) -> u64 {
+  proved require a < @n and b <= @n
+  claim result < @n
+  claim result == if a < b { a - b + @n } else { a - b }
+
   // A difference that wraps below zero is brought back by adding n.
   (a -% b) +% (if a < b { @n } else { 0 })
 }
 
 pub inline fn Modulus.multiply(self, a: u64, b: u64) -> u64 {
+  proved require a < @n and b < @n
+  claim result < @n
+  claim (result * (1 << 64)) % @n == (a * b) % @n
+
   // This multiple of n has the same low word as a * b, so subtracting it divides exactly by 2^64.
   multiple = a *% b *% @inverse
+  proof reduction_is_exact(a, b, @n, @inverse)
   @subtract(a.mul_high(b), multiple.mul_high(@n))
 }

@@ -11,6 +11,9 @@ import ./small_primes
 const odd_bases: [u64; 11] = [3, 5, 7, 11, 13, 17, 19, 23, 29, 31, 37]
 
 pub fn is_prime(n: u64) -> Bool {
+  claim never panics
+  claim terminates
+
   if n < 2 { return false }
   if n % 2 == 0 { return n == 2 }
 
@@ -33,6 +36,8 @@ pub fn is_prime(n: u64) -> Bool {
 // Takes a base to the power d, where n - 1 is d * 2^twos. If n is prime, then either that power is
 // 1, or it's -1 before it has been squared `twos` times.
 fn looks_prime(modulus: Modulus, power: u64, twos: Int) -> Bool {
+  proved require power < modulus.n
+
   if power == modulus.one { return true }
 
   minus_one = modulus.subtract(0, modulus.one)
@@ -46,6 +51,8 @@ fn looks_prime(modulus: Modulus, power: u64, twos: Int) -> Bool {
 }
 
 fn power_of_two(modulus: Modulus, exponent: u64) -> u64 {
+  claim result < modulus.n
+
   var power = modulus.one
   for bit in reverse 0..exponent.bit_width() {
     power = modulus.multiply(power, power)
@@ -59,6 +66,8 @@ fn power_of_two(modulus: Modulus, exponent: u64) -> u64 {
 
 // The powers are raised side by side, so that the processor can overlap their multiplications.
 fn powers_of_odd_bases(modulus: Modulus, exponent: u64) -> [u64; 11] {
+  claim every power in result { power < modulus.n }
+
   bases = arrays.map(odd_bases, base => modulus.form_of(base))
   var powers = [modulus.one; 11]
   for bit in reverse 0..exponent.bit_width() {

@@ -34,32 +34,39 @@ pub fn find_divisor(n: u64, attempts: u8 = 32) -> u64? {
 }
 
 // Two walks take little longer than one, as the processor overlaps them, and one of two repeats
-// sooner.
-type Walks { positions: [u64; 2], increments: [u64; 2] }
+// sooner. Each is compared with its mark, which is where it was when the lap began.
+type Walks { modulus: Modulus, increments: [u64; 2], positions: [u64; 2], marks: [u64; 2] }
+  claim every i in 0..2 {
+    max(@increments[i], max(@positions[i], @marks[i])) < @modulus.n
+  }
 
-inline fn Walks.step(edit self, modulus: Modulus) {
+// Each attempt has its own walks.
+fn Walks.new(modulus: Modulus, attempt: u8) -> Walks {
+  start = [modulus.form_of(2); 2]
+  increments = [modulus.form_of(2 * u64(attempt) + 1), modulus.form_of(2 * u64(attempt) + 2)]
+  Walks { modulus, increments, positions: start, marks: start }
+}
+
+inline fn Walks.step(edit self) {
   for i in 0..2 {
-    @positions[i] = modulus.add(modulus.multiply(@positions[i], @positions[i]), @increments[i])
+    @positions[i] = @modulus.add(@modulus.multiply(@positions[i], @positions[i]), @increments[i])
   }
 }
 
-// Returns none if a walk repeats modulo all of n's factors at once. Each attempt has its own walks.
-fn try_walks(modulus: Modulus, attempt: u8) -> u64? {
-  increment = 2 * u64(attempt) + 1
-  var walks = Walks {
-    positions: [modulus.form_of(2); 2],
-    increments: [modulus.form_of(increment), modulus.form_of(increment + 1)],
-  }
+inline fn Walks.distance(self, i: Int) -> u64 { @modulus.subtract(@positions[i], @marks[i]) }
 
+// Returns none if a walk repeats modulo all of n's factors at once.
+fn try_walks(modulus: Modulus, attempt: u8) -> u64? {
+  var walks = Walks(modulus, attempt)
   for lap in 4..=last_lap {
     steps = 1 << lap
-    marks = walks.positions
+    walks.marks = walks.positions
 
     // A cycle that is shorter than the lap has a multiple in the second stretch, so the first
     // stretch needs no comparisons.
-    for _ in 0..steps { walks.step(modulus) }
+    for _ in 0..steps { walks.step() }
     for _ in 0..steps by batch_size {
-      divisor = search_batch(modulus, edit walks, marks, min(steps, batch_size))
+      divisor = walks.search(min(steps, batch_size))
       if divisor == modulus.n { return none }
       if divisor > 1 { return divisor }
     }
@@ -70,26 +77,24 @@ fn try_walks(modulus: Modulus, attempt: u8) -> u64? {
 
 // Takes some steps, and returns a divisor of n that the distances from the marks reveal. That's 1
 // if neither walk has repeated.
-fn search_batch(modulus: Modulus, edit walks: Walks, marks: [u64; 2], steps: Int) -> u64 {
-  var replay = copy walks, products = [modulus.one; 2]
+fn Walks.search(edit self, steps: Int) -> u64 {
+  var replay = copy self, products = [@modulus.one; 2]
   for _ in 0..steps {
-    walks.step(modulus)
-    for i in 0..2 {
-      products[i] = modulus.multiply(products[i], modulus.subtract(walks.positions[i], marks[i]))
-    }
+    @step()
+    for i in 0..2 { products[i] = @modulus.multiply(products[i], @distance(i)) }
   }
 
-  divisor = modulus.multiply(products[0], products[1]).gcd(modulus.n)
-  if divisor != modulus.n { return divisor }
+  divisor = @modulus.multiply(products[0], products[1]).gcd(@modulus.n)
+  if divisor != @modulus.n { return divisor }
 
   // The batch caught every factor, so look for the step that caught the first.
   for _ in 0..steps {
-    replay.step(modulus)
+    replay.step()
     for i in 0..2 {
-      first = modulus.subtract(replay.positions[i], marks[i]).gcd(modulus.n)
+      first = replay.distance(i).gcd(@modulus.n)
       if first > 1 { return first }
     }
   }
 
-  modulus.n
+  @modulus.n
 }
