@@ -5,6 +5,7 @@ pub module
 import ./src/arithmetic
 import ./src/factoring
 import ./src/primality
+import ./src/products { product }
 import ./src/sieve
 
 // The failure of a call that needs the factors of zero, which no primes multiply to.
@@ -48,6 +49,12 @@ pub fn between(low: u64, high: u64) -> Primes { sieve.between(low, high) }
 
 // Returns n's prime factors in ascending order, with repeats, so 12 gives [2, 2, 3]. One has none.
 pub fn factors(n: u64) -> List<u64> fails Zero {
+  claim never panics
+  claim terminates
+  claim fails == (n == 0)
+  claim if succeeds { product(result) == n and result.is_sorted() }
+  claim if succeeds { every factor in result { factor >= 2 } }
+
   if n == 0 { fail Zero {} }
   factoring.factors(n)
 }

@@ -15,6 +15,7 @@ const last_lap = 22
 // known to be composite, since it takes a minute to give up on a large prime.
 pub fn find_divisor(n: u64, attempts: u8 = 32) -> u64? {
   require n > 1 and n % 2 == 1
+  claim if result is some(divisor) { 1 < divisor < n and n % divisor == 0 }
 
   // A square gives the walks only one prime to find, so it would be their slowest case.
   root = n.isqrt()
@@ -22,7 +23,9 @@ pub fn find_divisor(n: u64, attempts: u8 = 32) -> u64? {
 
   modulus = Modulus(n)
   for attempt in 0..attempts {
-    if try_walks(modulus, attempt) is some(divisor) { return divisor }
+    // The walks only propose a divisor, so that no slip in them can make a factorisation wrong.
+    divisor = try_walks(modulus, attempt) else continue
+    if 1 < divisor < n and n % divisor == 0 { return divisor }
   }
 
   // No input is known to get this far, but nothing says that rho has to succeed.

@@ -6,6 +6,7 @@ import ./montgomery
 pub const limit: u64 = 1024
 
 pub type SmallPrime { pub readonly value: u64, inverse: u64, max_quotient: u64 }
+  where 3 <= value < limit
 
 // In ascending order.
 pub const odd_primes: List<SmallPrime> = find_odd_primes()

@@ -1,0 +1,48 @@
+// The product of a list, for claims, and the lemmas about it. Nothing here is compiled.
+
+pub spec fn product(numbers: [u64]) -> Int {
+  claim result >= 0
+
+  last = numbers.last() else return 1
+  product(numbers[..numbers.size - 1]) * last
+}
+
+pub proof fn product_of_push(numbers: [u64], last: u64) {
+  claim product(numbers + [last]) == product(numbers) * last
+}
+
+proof fn product_without(numbers: [u64], i: Int) {
+  require 0 <= i < numbers.size
+  claim product(numbers) == product(numbers.without(i)) * numbers[i]
+
+  spec end = numbers.size - 1
+  if i < end {
+    product_without(numbers[..end], i)
+    prove numbers.without(i) == numbers[..end].without(i) + [numbers[end]]
+    product_of_push(numbers[..end].without(i), numbers[end])
+  } else {
+    prove numbers.without(i) == numbers[..end]
+  }
+}
+
+pub proof fn order_is_ignored(a: [u64], b: [u64]) {
+  require is_permutation(a, b)
+  claim product(a) == product(b)
+  decreases a.size
+
+  permutation_size(a, b)
+  if a.last() is some(last) {
+    permutation_count_of(a, b, last)
+    spec i = b.find(last) else never
+    product_without(b, i)
+    prove is_permutation(a[..a.size - 1], b.without(i))
+    order_is_ignored(a[..a.size - 1], b.without(i))
+  }
+}
+
+pub proof fn odd_has_odd_factors(a: u64, b: u64) {
+  claim if (a * b) % 2 == 1 { a % 2 == 1 and b % 2 == 1 }
+
+  prove if a % 2 == 0 { a * b == 2 * (a / 2 * b) }
+  prove if b % 2 == 0 { a * b == 2 * (b / 2 * a) }
+}
