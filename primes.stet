@@ -26,7 +26,16 @@ pub fn is_prime(n: u64) -> Bool { primality.is_prime(n) }
 // Returns the least prime that is n or more, as for a hash table's capacity. There's none above
 // 2^64 - 59.
 pub fn at_least(n: u64) -> u64? {
+  claim never panics
+  claim terminates
+  claim if result is some(prime) { prime >= n and is_prime(prime) }
+  claim every other: u64 {
+    if other >= n and is_prime(other) { result is some(prime) and prime <= other }
+  }
+
   for candidate in n..=u64.max_value() {
+    decreases u64.max_value() - candidate
+
     if is_prime(candidate) { return candidate }
   }
 
@@ -35,6 +44,13 @@ pub fn at_least(n: u64) -> u64? {
 
 // Returns the greatest prime that is n or less. There's none below 2.
 pub fn at_most(n: u64) -> u64? {
+  claim never panics
+  claim terminates
+  claim if result is some(prime) { prime <= n and is_prime(prime) }
+  claim every other: u64 {
+    if other <= n and is_prime(other) { result is some(prime) and prime >= other }
+  }
+
   for candidate in reverse 0..=n {
     if is_prime(candidate) { return candidate }
   }
@@ -53,7 +69,9 @@ pub fn factors(n: u64) -> List<u64> fails Zero {
   claim terminates
   claim fails == (n == 0)
   claim if succeeds { product(result) == n and result.is_sorted() }
-  claim if succeeds { every factor in result { factor >= 2 } }
+  claim if succeeds {
+    every factor in result { factor >= 2 }
+  }
 
   if n == 0 { fail Zero {} }
   factoring.factors(n)
@@ -61,8 +79,14 @@ pub fn factors(n: u64) -> List<u64> fails Zero {
 
 // Returns each of n's prime factors once, in ascending order, with the number of times it occurs.
 pub fn prime_powers(n: u64) -> List<PrimePower> fails Zero {
+  claim never panics
+  claim terminates
+  claim fails == (n == 0)
+
   var powers = List<PrimePower>()
-  for prime in factors(n) {
+  for i, prime in factors(n) {
+    invariant every power in powers { power.exponent <= i }
+
     if edit powers.last() is some(last) and last.prime == prime {
       last.exponent += 1
     } else {
@@ -74,7 +98,23 @@ pub fn prime_powers(n: u64) -> List<PrimePower> fails Zero {
 }
 
 // Returns every divisor of n in ascending order, from 1 to n. No u64 has more than 184,320.
-pub fn divisors(n: u64) -> List<u64> fails Zero { arithmetic.divisors(factors(n)) }
+pub fn divisors(n: u64) -> List<u64> fails Zero {
+  claim never panics
+  claim terminates
+  claim fails == (n == 0)
+  claim if succeeds {
+    result.is_sorted() and every divisor in result { divisor > 0 and n % divisor == 0 }
+  }
+
+  arithmetic.divisors(factors(n))
+}
 
 // Euler's totient: how many of the numbers from 1 to n share no prime factor with n.
-pub fn totient(n: u64) -> u64 fails Zero { arithmetic.totient(factors(n)) }
+pub fn totient(n: u64) -> u64 fails Zero {
+  claim never panics
+  claim terminates
+  claim fails == (n == 0)
+  claim if succeeds { 1 <= result <= n }
+
+  arithmetic.totient(factors(n))
+}

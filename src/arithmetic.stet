@@ -1,14 +1,44 @@
 // What follows from a number's prime factors. Each function takes them in ascending order, with
 // repeats.
 
+import ./products { product }
+
+// What keeps the arithmetic here from overflowing.
+spec fn are_factors(factors: [u64]) -> Bool {
+  product(factors) <= u64.max_value() and every factor in factors { factor >= 2 }
+}
+
 pub fn divisors(factors: [u64]) -> List<u64> {
+  proved require are_factors(factors)
+  claim result.is_sorted()
+  claim every divisor in result { divisor > 0 and product(factors) % divisor == 0 }
+
   var found: List<u64> = [1], newest = 0
   for i, prime in factors {
+    invariant 0 <= newest <= found.size
+    invariant every divisor in found { divisor > 0 and product(factors[..i]) % divisor == 0 }
+
+    spec before = product(factors[..i])
+    proof products.prefix_grows(factors, i)
+    prove every divisor in found {
+      (before * prime) % divisor == 0
+        and (before * prime) % (divisor * prime) == 0
+        and divisor * prime <= before * prime
+    } by {
+      products.divisor_scales(divisor, before, prime)
+    }
+
     // A repeated prime multiplies only the divisors that its last occurrence added, since
     // multiplying the others would give those again.
     start = if is_repeat(factors, i) { newest } else { 0 }
     newest = found.size
-    for at in start..newest { found.push(found[at] * prime) }
+    spec earlier = found
+    for at in start..newest {
+      invariant earlier.is_prefix_of(found)
+      invariant every divisor in found { divisor > 0 and (before * prime) % divisor == 0 }
+
+      found.push(found[at] * prime)
+    }
   }
 
   found.sort()
@@ -17,12 +47,22 @@ pub fn divisors(factors: [u64]) -> List<u64> {
 
 // Each power p^k contributes (p - 1) * p^(k - 1).
 pub fn totient(factors: [u64]) -> u64 {
+  proved require are_factors(factors)
+  claim 1 <= result <= product(factors)
+
   var count: u64 = 1
   for i, prime in factors {
+    invariant 1 <= count <= product(factors[..i])
+
+    proof products.prefix_grows(factors, i)
     count *= if is_repeat(factors, i) { prime } else { prime - 1 }
   }
 
   count
 }
 
-fn is_repeat(factors: [u64], i: Int) -> Bool { i > 0 and factors[i] == factors[i - 1] }
+fn is_repeat(factors: [u64], i: Int) -> Bool {
+  require i < factors.size
+
+  i > 0 and factors[i] == factors[i - 1]
+}

@@ -46,3 +46,32 @@ pub proof fn odd_has_odd_factors(a: u64, b: u64) {
   prove if a % 2 == 0 { a * b == 2 * (a / 2 * b) }
   prove if b % 2 == 0 { a * b == 2 * (b / 2 * a) }
 }
+
+// Taking one more factor multiplies the product by it, and never passes the whole product.
+pub proof fn prefix_grows(factors: [u64], i: Int) {
+  require 0 <= i < factors.size, every factor in factors { factor >= 2 }
+  claim product(factors[..i + 1]) == product(factors[..i]) * factors[i]
+  claim 1 <= product(factors[..i]) and product(factors[..i + 1]) <= product(factors)
+  decreases factors.size - i
+
+  prove factors[..i + 1] == factors[..i] + [factors[i]]
+
+  product_of_push(factors[..i], factors[i])
+  is_positive(factors[..i])
+  is_positive(factors[..i + 1])
+  if i + 1 < factors.size { prefix_grows(factors, i + 1) }
+}
+
+proof fn is_positive(factors: [u64]) {
+  require every factor in factors { factor >= 2 }
+  claim product(factors) >= 1
+}
+
+pub proof fn divisor_scales(divisor: Int, n: Int, factor: Int) {
+  require divisor > 0, n > 0, factor > 0, n % divisor == 0
+  claim (n * factor) % divisor == 0 and (n * factor) % (divisor * factor) == 0
+  claim divisor * factor <= n * factor
+
+  division_is_unique(n * factor, divisor, n / divisor * factor, 0)
+  division_is_unique(n * factor, divisor * factor, n / divisor, 0)
+}
