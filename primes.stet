@@ -2,6 +2,9 @@
 
 pub module
 
+// This proves that nothing in the package overflows, divides by zero or reads out of range.
+must not panic
+
 import ./src/arithmetic
 import ./src/factoring
 import ./src/primality
@@ -26,7 +29,6 @@ pub fn is_prime(n: u64) -> Bool { primality.is_prime(n) }
 // Returns the least prime that is n or more, as for a hash table's capacity. There's none above
 // 2^64 - 59.
 pub fn at_least(n: u64) -> u64? {
-  claim never panics
   claim terminates
   claim if result is some(prime) { prime >= n and is_prime(prime) }
   claim every other: u64 {
@@ -44,7 +46,6 @@ pub fn at_least(n: u64) -> u64? {
 
 // Returns the greatest prime that is n or less. There's none below 2.
 pub fn at_most(n: u64) -> u64? {
-  claim never panics
   claim terminates
   claim if result is some(prime) { prime <= n and is_prime(prime) }
   claim every other: u64 {
@@ -65,7 +66,6 @@ pub fn between(low: u64, high: u64) -> Primes { sieve.between(low, high) }
 
 // Returns n's prime factors in ascending order, with repeats, so 12 gives [2, 2, 3]. One has none.
 pub fn factors(n: u64) -> List<u64> fails Zero {
-  claim never panics
   claim terminates
   claim fails == (n == 0)
   claim if succeeds { product(result) == n and result.is_sorted() }
@@ -79,7 +79,6 @@ pub fn factors(n: u64) -> List<u64> fails Zero {
 
 // Returns each of n's prime factors once, in ascending order, with the number of times it occurs.
 pub fn prime_powers(n: u64) -> List<PrimePower> fails Zero {
-  claim never panics
   claim terminates
   claim fails == (n == 0)
 
@@ -99,7 +98,6 @@ pub fn prime_powers(n: u64) -> List<PrimePower> fails Zero {
 
 // Returns every divisor of n in ascending order, from 1 to n. No u64 has more than 184,320.
 pub fn divisors(n: u64) -> List<u64> fails Zero {
-  claim never panics
   claim terminates
   claim fails == (n == 0)
   claim if succeeds {
@@ -111,7 +109,6 @@ pub fn divisors(n: u64) -> List<u64> fails Zero {
 
 // Euler's totient: how many of the numbers from 1 to n share no prime factor with n.
 pub fn totient(n: u64) -> u64 fails Zero {
-  claim never panics
   claim terminates
   claim fails == (n == 0)
   claim if succeeds { 1 <= result <= n }

@@ -11,7 +11,6 @@ import ./small_primes
 const odd_bases: [u64; 11] = [3, 5, 7, 11, 13, 17, 19, 23, 29, 31, 37]
 
 pub fn is_prime(n: u64) -> Bool {
-  claim never panics
   claim terminates
 
   if n < 2 { return false }

@@ -26,28 +26,44 @@ const landings: List<Landings> = List.filled_by(turn_size, n => Landings {
 // Zeros after the last turn, so that any turn can be read as the start of a word.
 const padding = 8
 
-pub type Segment { first_turn: Int = 0, high: u64 = 0, bytes: List<u8> = [] }
+type Turn = Int where 0 <= it <= Int(u64.max_value() / turn_size)
+
+// A new one is empty.
+pub type Segment {
+  pub readonly low: u64 = u64.max_value(),
+  high: u64 = 0,
+  first_turn: Turn = 0,
+  bytes: List<u8> = [],
+}
 
 pub fn Segment.new() -> Segment { Segment {} }
 
 // Starts again with every number in low..=high that's coprime to 30. The memory is reused.
 pub fn Segment.reset(edit self, low: u64, high: u64) {
   require low <= high
+  claim @low == low
 
-  @first_turn = Int(low / turn_size)
+  @low = low
   @high = high
+  @first_turn = Int(low / turn_size)
   @bytes.clear()
   @bytes.grow_by(Int(high / turn_size) - @first_turn + 1, 0xff)
   @bytes.grow_by(padding, 0)
-  for before in 0..Int(low % turn_size) { @bytes[0] &= masks[before] }
 }
 
-pub fn Segment.turn_count(self) -> Int { max(@bytes.size - padding, 0) }
+pub fn Segment.turn_count(self) -> Size { max(@bytes.size - padding, 0) }
 
 // Returns the next number that hasn't been crossed off, and moves the cursor past it. A cursor
 // starts at 0.
 pub inline fn Segment.next(self, edit cursor: Int) -> u64? {
+  claim if result is some(n) {
+    @low <= n <= @high and old cursor < cursor <= 8 * @bytes.size
+  }
+
   while @bytes.le64(cursor >> 3) is some(word) {
+    invariant cursor >= old cursor
+    decreases 8 * @bytes.size - cursor
+
     bits = word >> (cursor & 7)
     if bits == 0 {
       cursor = (cursor & ~7) + 64
@@ -57,9 +73,10 @@ pub inline fn Segment.next(self, edit cursor: Int) -> u64? {
     bit = cursor + bits.trailing_zeros()
     cursor = bit + 1
 
-    // The last turn may reach past `high`, and even past the largest u64.
+    // The first and last turns may reach outside the range, and even past the largest u64.
     number = i128(@first_turn + (bit >> 3)) * turn_size + spokes[bit & 7]
-    return if number <= @high { u64(number) } else { none }
+    if number > @high { return none }
+    if number >= @low { return u64(number) }
   }
 
   none
@@ -67,7 +84,8 @@ pub inline fn Segment.next(self, edit cursor: Int) -> u64? {
 
 // Crosses off a prime's multiples, from its square on, in the segment's turns from..to.
 pub fn Segment.cross_off(edit self, prime: u32, from: Int, to: Int) {
-  require prime >= 7
+  require prime >= 7 and 0 <= from and to <= @turn_count()
+  claim @turn_count() == (old self).turn_count() and @low == old @low
 
   stride = Int(prime)
   start = max(from, Int(u64(prime) * prime / turn_size) - @first_turn)

@@ -11,12 +11,15 @@ import hint
 import ./primality
 import ./segment { Segment, turn_size }
 
-// Sizes are in turns, which take a byte each. Tests use smaller ones.
+// A size in turns, which take a byte each.
+type Turns = u32 where it > 0
+
+// Tests use smaller sizes.
 data Tuning {
-  first_segment: u32 = 16,
+  first_segment: Turns = 16,
   // This fits in a level 2 cache, and a block fits in level 1.
-  max_segment: u32 = 1 << 20,
-  block: u32 = 1 << 15,
+  max_segment: Turns = 1 << 20,
+  block: Turns = 1 << 15,
   // The primes up to this depth take 2.2 MB, and sieve the numbers up to 2^52 completely.
   max_depth: u32 = 1 << 26,
   // Past this depth for each of its turns, a segment is quicker to test than to sieve.
@@ -37,12 +40,17 @@ pub type Primes {
   known_to: u32 = 0,
   tuning: Tuning = Tuning {},
 }
+  claim @known.low >= 7
 
 pub fn between(low: u64, high: u64) -> Primes { Primes { low, high } }
 
 pub Primes is Iterator {
   fn next(edit self) -> u64? {
+    claim terminates
+
     loop {
+      decreases if @low is some(start) { u64.max_value() - start + 1 } else { 0 }
+
       while @segment.next(edit @cursor) is some(candidate) {
         if candidate <= @certain_to or primality.is_prime(candidate) { return candidate }
       }
@@ -62,15 +70,18 @@ pub Primes is Iterator {
 }
 
 fn Primes.sieve_segment(edit self, low: u64) {
+  require low <= @high
+  claim @low is none or (@low is some(start) and start > low)
+
   hint.no_inline()  // This keeps `next` small, since that runs once for each prime.
 
-  turns = (2 * @segment.turn_count()).clamp(@tuning.first_segment, @tuning.max_segment)
+  turns = min(max(2 * @segment.turn_count(), @tuning.first_segment), @tuning.max_segment)
   high = u64(min((i128(low / turn_size) + turns) * turn_size - 1, @high))
   @low = high.checked_add(1)
   @segment.reset(low, high)
   @cursor = 0
 
-  affordable = min(u64(@segment.turn_count()) * @tuning.depth_per_turn, @tuning.max_depth)
+  affordable = min(i128(@segment.turn_count()) * @tuning.depth_per_turn, @tuning.max_depth)
   depth = u32(min(high.isqrt(), affordable))
   @find_primes_to(depth)
   cross_off_all(edit @segment, @known, depth, @tuning.block)
@@ -85,14 +96,19 @@ fn Primes.find_primes_to(edit self, depth: u32) {
   // Doubling keeps the work of starting over in proportion to the final depth.
   @known_to = max(depth, min(@known_to.saturating_mul(2), @tuning.max_depth))
   @known.reset(7, @known_to)
+  root = @known_to.isqrt()
   var cursor = 0
-  while @known.next(edit cursor) is some(prime) and prime * prime <= @known_to {
+  while @known.next(edit cursor) is some(prime) and prime <= root {
+    decreases 8 * (@known.turn_count() + 8) - cursor
+
     @known.cross_off(u32(prime), 0, @known.turn_count())
   }
 }
 
 // Crosses off the multiples of the known primes that are no more than `depth`.
-fn cross_off_all(edit segment: Segment, known: Segment, depth: u32, block: u32) {
+fn cross_off_all(edit segment: Segment, known: Segment, depth: u32, block: Turns) {
+  proved require known.low >= 7
+
   // A small prime hits every cache line, so all the small ones finish one block before the next.
   small = min(block / 8, depth)
   for from in 0..segment.turn_count() by Int(block) {
