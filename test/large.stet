@@ -1,0 +1,37 @@
+// Runs the package at sizes that are too slow for an ordinary test, with the sieve's real tuning.
+import primes
+
+data Mismatch { what: Text }
+
+fn check(what: Str, holds: Bool) {
+  if not holds { fail Mismatch { what } }
+}
+
+// Compares the sieve with the primality test on every number in a range.
+fn compare_range(low: u64, high: u64) {
+  var sieve = primes.between(low, high)
+  for n in low..=high {
+    if primes.is_prime(n) and sieve.next() != n { fail Mismatch { what: "the sieve at {n}" } }
+  }
+
+  check("the sieve's end at {high}", sieve.next() is none)
+}
+
+fn main() {
+  // This count is published (OEIS A006880).
+  check("the primes below 10^9", primes.between(0, 1_000_000_000).count() == 50_847_534)
+
+  // The second range reaches the sieve's full depth, and then passes the square of the next prime.
+  past_depth: u64 = 67_108_879 * 67_108_879
+  compare_range(0, 10_000_000)
+  compare_range(past_depth - 40_000_000, past_depth + 1_000_000)
+  compare_range(u64.max_value() - 10_000_000, u64.max_value())
+
+  // Rho is slowest on two primes of 32 bits.
+  large = primes.between((1 << 32) - 1500, 1 << 32).list()
+  for i, q in large {
+    for p in large[..i + 1] {
+      check("the factors of {p * q}", primes.factors(p * q) == [p, q])
+    }
+  }
+}
