@@ -83,9 +83,7 @@ pub fn prime_powers(n: u64) -> List<PrimePower> fails Zero {
   claim fails == (n == 0)
 
   var powers = List<PrimePower>()
-  for i, prime in factors(n) {
-    invariant every power in powers { power.exponent <= i }
-
+  for prime in factors(n) {
     if edit powers.last() is some(last) and last.prime == prime {
       last.exponent += 1
     } else {

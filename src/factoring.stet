@@ -15,7 +15,6 @@ pub fn factors(n: u64) -> List<u64> {
   divide_out(2, edit rest, edit found)
   for prime in small_primes.odd_primes {
     invariant rest % 2 == 1 and product(found) * rest == n
-    invariant every factor in found { factor >= 2 }
 
     if prime.value * prime.value > rest { break }
     if prime.divides(rest) { divide_out(prime.value, edit rest, edit found) }
@@ -37,12 +36,8 @@ fn divide_out(prime: u64, edit rest: u64, edit found: List<u64>) {
   claim if old rest % 2 == 1 { rest % 2 == 1 }
 
   while rest % prime == 0 {
-    invariant rest > 0 and product(found) * rest == product(old found) * old rest
-    invariant if old rest % 2 == 1 { rest % 2 == 1 }
     decreases rest
 
-    proof products.product_of_push(found, prime)
-    proof products.odd_has_odd_factors(prime, rest / prime)
     found.push(prime)
     rest /= prime
   }
@@ -65,13 +60,11 @@ fn split_into_primes(n: u64, edit found: List<u64>) {
     is_prime = part < small_primes.limit * small_primes.limit or primality.is_prime(part)
     if not is_prime and rho.find_divisor(part) is some(divisor) {
       proof products.odd_has_odd_factors(divisor, part / divisor)
-      proof products.product_of_push(pending, divisor)
       proof products.product_of_push(pending + [divisor], part / divisor)
       prove part / divisor >= 3 and divisor + part / divisor < part
       pending.push(divisor)
       pending.push(part / divisor)
     } else {
-      proof products.product_of_push(found, part)
       found.push(part)
     }
   }

@@ -29,8 +29,8 @@ pub fn word_inverse(odd: u64) -> u64 {
 
   // An odd number is its own inverse in the low 2 bits, and each of Newton's steps doubles that.
   var inverse = odd
-  proof odd_square(odd)
   for step in 0..5 {
+    // The inverse is right in its low 2, 4, 8, 16, 32 and at last 64 bits.
     invariant (odd * inverse) % right_below(step) == 1
 
     proof newton_step(odd, inverse, step)

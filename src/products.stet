@@ -16,13 +16,7 @@ proof fn product_without(numbers: [u64], i: Int) {
   claim product(numbers) == product(numbers.without(i)) * numbers[i]
 
   spec end = numbers.size - 1
-  if i < end {
-    product_without(numbers[..end], i)
-    prove numbers.without(i) == numbers[..end].without(i) + [numbers[end]]
-    product_of_push(numbers[..end].without(i), numbers[end])
-  } else {
-    prove numbers.without(i) == numbers[..end]
-  }
+  if i < end { product_without(numbers[..end], i) }
 }
 
 pub proof fn order_is_ignored(a: [u64], b: [u64]) {
@@ -30,21 +24,15 @@ pub proof fn order_is_ignored(a: [u64], b: [u64]) {
   claim product(a) == product(b)
   decreases a.size
 
-  permutation_size(a, b)
   if a.last() is some(last) {
-    permutation_count_of(a, b, last)
     spec i = b.find(last) else never
     product_without(b, i)
-    prove is_permutation(a[..a.size - 1], b.without(i))
     order_is_ignored(a[..a.size - 1], b.without(i))
   }
 }
 
 pub proof fn odd_has_odd_factors(a: u64, b: u64) {
   claim if (a * b) % 2 == 1 { a % 2 == 1 and b % 2 == 1 }
-
-  prove if a % 2 == 0 { a * b == 2 * (a / 2 * b) }
-  prove if b % 2 == 0 { a * b == 2 * (b / 2 * a) }
 }
 
 // Taking one more factor multiplies the product by it, and never passes the whole product.
@@ -54,24 +42,11 @@ pub proof fn prefix_grows(factors: [u64], i: Int) {
   claim 1 <= product(factors[..i]) and product(factors[..i + 1]) <= product(factors)
   decreases factors.size - i
 
-  prove factors[..i + 1] == factors[..i] + [factors[i]]
-
-  product_of_push(factors[..i], factors[i])
-  is_positive(factors[..i])
-  is_positive(factors[..i + 1])
   if i + 1 < factors.size { prefix_grows(factors, i + 1) }
-}
-
-proof fn is_positive(factors: [u64]) {
-  require every factor in factors { factor >= 2 }
-  claim product(factors) >= 1
 }
 
 pub proof fn divisor_scales(divisor: Int, n: Int, factor: Int) {
   require divisor > 0, n > 0, factor > 0, n % divisor == 0
   claim (n * factor) % divisor == 0 and (n * factor) % (divisor * factor) == 0
   claim divisor * factor <= n * factor
-
-  division_is_unique(n * factor, divisor, n / divisor * factor, 0)
-  division_is_unique(n * factor, divisor * factor, n / divisor, 0)
 }

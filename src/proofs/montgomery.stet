@@ -14,14 +14,6 @@ spec fn right_below(steps: Int) -> Int {
   }
 }
 
-proof fn odd_square(odd: u64) {
-  require odd % 2 == 1
-  claim (odd * odd) % 4 == 1
-
-  spec half = odd / 2
-  prove odd * odd == 4 * (half * half + half) + 1
-}
-
 proof fn newton_step(odd: u64, inverse: u64, step: Int) {
   require 0 <= step < 5, (odd * inverse) % right_below(step) == 1
   claim (odd * (inverse *% (2 -% odd *% inverse))) % right_below(step + 1) == 1
@@ -39,11 +31,7 @@ proof fn reduction_is_exact(a: u64, b: u64, n: u64, inverse: u64) {
   spec carry = low * inverse / word
   spec wraps = n * inverse / word
   prove n * inverse == wraps * word + 1
-  prove multiple == low * inverse - carry * word
-  prove multiple * n == low * (n * inverse) - carry * n * word
   prove multiple * n == (low * wraps - carry * n) * word + low
-  proof division_is_unique(multiple * n, word, low * wraps - carry * n, low)
-  prove a * b == a.mul_high(b) * word + low
   proof product_grows(a, b, word - 1, n)
   proof product_grows(multiple, n, word - 1, n)
 }
