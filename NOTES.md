@@ -15,4 +15,4 @@
 6. Sieving takes a few megabytes at most, however high or wide the range is.
 
 ## Other rules
-- Nothing is random: the same call does the same work every time.
+- A range that has ended stays ended: `next` keeps returning none.

@@ -1,3 +1,71 @@
 # primes
 Exact primality testing, factorisation, divisors and totients for every `u64`, and a segmented sieve
-for the primes in a range.
+for the primes in a range. It's a Stet package. Add it to your project with
+`stet add PATH/TO/THIS/FOLDER math/primes`, and then:
+
+```stet
+import math/primes
+
+fn main() {
+  Console.print("{primes.is_prime(18_446_744_073_709_551_557)}")  // true
+  Console.print("{primes.factors(44_100)}")  // [2, 2, 3, 3, 5, 5, 7, 7]
+  Console.print("{primes.divisors(28)} {primes.totient(28)}")  // [1, 2, 4, 7, 14, 28] 12
+
+  if primes.at_least(1000) is some(capacity) { Console.print("{capacity}") }  // 1009
+  for prime in primes.between(89, 101) { Console.print("{prime}") }  // 89, 97 and 101
+}
+```
+
+| Call | What it returns |
+|-|-|
+| `is_prime(n)` | Whether n is prime. Zero and one aren't. |
+| `at_least(n)`, `at_most(n)` | The nearest prime on that side, which may be n. It's none if no `u64` is one. |
+| `between(low, high)` | An iterator over the primes from low to high, including both. It's empty if low is above high. Use `for`, `list()` or `count()`. |
+| `factors(n)` | The prime factors, with repeats. One has none. |
+| `prime_powers(n)` | Each prime factor once, as `PrimePower { prime, exponent }`. |
+| `divisors(n)` | Every divisor, from 1 to n. |
+| `totient(n)` | How many of the numbers from 1 to n share no prime factor with n. |
+
+Everything comes in ascending order. The last four calls fail with `Zero` if n is 0.
+demo/main.stet is a longer example.
+
+## How it works, and how fast
+Primality is Miller-Rabin with the first twelve primes as bases. Factoring is trial division below
+1024 and then Pollard's rho, with a fixed series of retries. It never uses random numbers.
+
+The sieve finds primes as you ask for them, so `between(n, u64.max_value())` is cheap to start. It
+holds at most a 1 MB segment and a 2.2 MB table of the primes below 2^26. Above 2^52, and in ranges
+too narrow to repay a full sieve, Miller-Rabin decides on the numbers that the sieve leaves.
+
+These times are from bench/main.stet, on one core of a Xeon server.
+
+| Work | Time |
+|-|-:|
+| `is_prime` of a random 64-bit number, or of a prime | 0.15 µs, 2.7 µs |
+| `factors` of a random 64-bit number, or of two 32-bit primes | 18 µs, 0.5 ms on average |
+| `divisors` of the number that has the most, 184,320 | 11 ms |
+| A range of 10^9 numbers, starting at 0, 10^12 or 10^15 | 0.7 s, 1 s, 3.6 s |
+| The last 10^8 numbers below 2^64 | 7.6 s |
+
+## What's proved
+For every input:
+- Nothing overflows, divides by zero or reads out of range, and every call ends, as does each step
+  of a range. The modular multiplication behind Miller-Rabin and rho is exact.
+- The numbers that `factors` returns multiply back to n, are in ascending order, and are at least 2.
+- Zero is refused by `factors`, `prime_powers`, `divisors` and `totient`, and nothing else is.
+- `at_least` and `at_most` return the nearest number that `is_prime` accepts, and none only if
+  there isn't one.
+- Each number that `divisors` returns divides n, and they're sorted. A totient is from 1 to n.
+
+## What's only tested
+- **That `is_prime` is right.** Twelve bases are enough by Sorenson and Webster's published result.
+  The code is compared with trial division, and tried on strong pseudoprimes, Carmichael numbers and
+  the primes just below 2^64.
+- **That each factor is prime,** and that `prime_powers` groups the factors correctly.
+- **That a range has exactly its primes, in order.** It's compared with trial division on low
+  numbers, with `is_prime` up to 2^64 - 1, and with the published count below 10^9. Its memory
+  limits are tested with smaller settings.
+- **That no divisor is missing or repeated, and the totient's value.** Both are compared with
+  counting, and with Gauss's identity on 64-bit numbers.
+- **That rho is quick.** If all of its retries failed, trial division would finish the job. No
+  input is known to need that.

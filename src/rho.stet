@@ -12,7 +12,7 @@ const batch_size = 256
 const last_lap = 22
 
 // Returns a divisor of n other than 1 and n, or none if n is prime. Only call it on a number that's
-// known to be composite, since it takes a minute to give up on a large prime.
+// known to be composite, since it takes many seconds to give up on a large prime.
 pub fn find_divisor(n: u64, attempts: u8 = 32) -> u64? {
   require n > 1 and n % 2 == 1
   claim if result is some(divisor) { 1 < divisor < n and n % divisor == 0 }
