@@ -3,7 +3,6 @@
 // The least composite that passes for all twelve is 318,665,857,834,031,151,167,461 (Sorenson and
 // Webster, "Strong pseudoprimes to twelve prime bases", 2017), so the test is exact for a u64.
 
-import arrays
 import ./montgomery { Modulus }
 import ./small_primes
 
@@ -67,7 +66,9 @@ fn power_of_two(modulus: Modulus, exponent: u64) -> u64 {
 fn powers_of_odd_bases(modulus: Modulus, exponent: u64) -> [u64; 11] {
   claim every power in result { power < modulus.n }
 
-  bases = arrays.map(odd_bases, base => modulus.form_of(base))
+  var bases = [modulus.one; 11]
+  for i in 0..bases.size { bases[i] = modulus.form_of(odd_bases[i]) }
+
   var powers = [modulus.one; 11]
   for bit in reverse 0..exponent.bit_width() {
     for edit power in powers { power = modulus.multiply(power, power) }

@@ -3,8 +3,6 @@
 // Only 8 of every 30 numbers are coprime to 2, 3 and 5, so one byte covers a turn of 30. Positions
 // count turns and not numbers, which also keeps them far from overflowing at the top of a u64.
 
-import arrays
-
 pub const turn_size = 30
 
 // The numbers that a byte's bits stand for, within its turn.
@@ -18,9 +16,14 @@ const masks: List<u8> = List.filled_by(turn_size, n => {
 // Where a number within a turn lands when it's multiplied by each spoke.
 data Landings { turns: [u8; 8], masks: [u8; 8] }
 
-const landings: List<Landings> = List.filled_by(turn_size, n => Landings {
-  turns: arrays.map(spokes, spoke => u8(n * spoke / turn_size)),
-  masks: arrays.map(spokes, spoke => masks[n * spoke % turn_size]),
+const landings: List<Landings> = List.filled_by(turn_size, n => {
+  var landing = Landings { turns: [0; 8], masks: [0; 8] }
+  for i, spoke in spokes {
+    landing.turns[i] = u8(n * spoke / turn_size)
+    landing.masks[i] = masks[n * spoke % turn_size]
+  }
+
+  landing
 })
 
 // Zeros after the last turn, so that any turn can be read as the start of a word.

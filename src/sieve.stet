@@ -7,7 +7,6 @@
 // Segments start small and double, and the depth grows with them, so a caller who only wants a few
 // primes pays for only a few.
 
-import hint
 import ./primality
 import ./segment { Segment, turn_size }
 
@@ -72,8 +71,6 @@ pub Primes is Iterator {
 fn Primes.sieve_segment(edit self, low: u64) {
   require low <= @high
   claim @low is none or (@low is some(start) and start > low)
-
-  hint.no_inline()  // This keeps `next` small, since that runs once for each prime.
 
   turns = min(max(2 * @segment.turn_count(), @tuning.first_segment), @tuning.max_segment)
   high = u64(min((i128(low / turn_size) + turns) * turn_size - 1, @high))
