@@ -1,10 +1,10 @@
 # primes
 Exact primality testing, factorisation, divisors and totients for every `u64`, and a segmented sieve
 for the primes in a range. It's a Stet package. Add it to your project with
-`stet add PATH/TO/THIS/FOLDER math/primes`, and then:
+`stet add PATH/TO/THIS/FOLDER local/primes`, and then:
 
 ```stet
-import math/primes
+import local/primes
 
 fn main() {
   Console.print("{primes.is_prime(18_446_744_073_709_551_557)}")  // true
