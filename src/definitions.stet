@@ -1,0 +1,39 @@
+// What the claims mean by a prime, written as a textbook would. Nothing here is compiled, and
+// nothing here may call the code that it's used to judge.
+
+// Slow trial division.
+pub spec fn is_true_prime(n: Int) -> Bool {
+  n >= 2 and every divisor in 2..n { n % divisor != 0 }
+}
+
+pub const bases: [Int; 12] = [2, 3, 5, 7, 11, 13, 17, 19, 23, 29, 31, 37]
+
+// The Miller-Rabin test, with the first twelve primes as its bases.
+pub spec fn is_probable_prime(n: Int) -> Bool {
+  opaque
+
+  bases.has(n) or (n > 37 and n % 2 == 1 and every base in bases { passes_base(n, base) })
+}
+
+// Write n - 1 as d * 2^s, with d odd. Modulo n, either base^d is 1, or base^(d * 2^r) is -1 for
+// some r below s.
+pub spec fn passes_base(n: Int, base: Int) -> Bool {
+  opaque
+
+  require n > 1
+
+  base.power(odd_part(n - 1)) % n == 1
+    or any r in 0..twos_in(n - 1) { base.power(odd_part(n - 1) * Int(2).power(r)) % n == n - 1 }
+}
+
+pub spec fn twos_in(n: Int) -> Int {
+  claim result >= 0
+
+  if n > 0 and n % 2 == 0 { 1 + twos_in(n / 2) } else { 0 }
+}
+
+pub spec fn odd_part(n: Int) -> Int {
+  claim if n > 0 { result > 0 and result * Int(2).power(twos_in(n)) == n }
+
+  if n > 0 and n % 2 == 0 { odd_part(n / 2) } else { n }
+}

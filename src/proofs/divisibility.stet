@@ -1,0 +1,113 @@
+// Lemmas about remainders, divisors and primes.
+
+import ../definitions { is_true_prime }
+
+pub proof fn multiple_is_divisible(divisor: Int, times: Int) {
+  require divisor > 0, times >= 0
+  claim (divisor * times) % divisor == 0 and (divisor * times) / divisor == times
+
+  division_is_unique(divisor * times, divisor, times, 0)
+}
+
+pub proof fn divides_multiples(divisor: Int, n: Int, times: Int) {
+  require divisor > 0, n >= 0, times >= 0, n % divisor == 0
+  claim (n * times) % divisor == 0
+
+  multiple_is_divisible(divisor, n / divisor * times)
+}
+
+pub proof fn divides_in_turn(a: Int, b: Int, c: Int) {
+  require a > 0, b > 0, c >= 0, b % a == 0, c % b == 0
+  claim c % a == 0
+
+  divides_multiples(a, b, c / b)
+}
+
+pub proof fn cofactor_divides(divisor: Int, n: Int) {
+  require divisor > 0, n > 0, n % divisor == 0
+  claim 1 <= n / divisor <= n and divisor * (n / divisor) == n and n % (n / divisor) == 0
+
+  prove n / divisor >= 1
+
+  multiple_is_divisible(n / divisor, divisor)
+}
+
+pub proof fn multiple_is_ignored(a: Int, times: Int, n: Int) {
+  require a >= 0, n > 0, a + times * n >= 0
+  claim (a + times * n) % n == a % n
+
+  division_is_unique(a + times * n, n, a / n + times, a % n)
+}
+
+pub proof fn remainder_of_sum(a: Int, b: Int, n: Int) {
+  require a >= 0, b >= 0, n > 0
+  claim (a % n + b % n) % n == (a + b) % n
+
+  multiple_is_ignored(a % n + b % n, a / n + b / n, n)
+}
+
+pub proof fn remainder_of_product(a: Int, b: Int, n: Int) {
+  require a >= 0, b >= 0, n > 0
+  claim (a % n * b) % n == (a * b) % n
+
+  multiple_is_ignored(a % n * b, a / n * b, n)
+}
+
+// Euclid's lemma.
+pub proof fn prime_divides_a_factor(prime: Int, a: Int, b: Int) {
+  require is_true_prime(prime), a >= 0, b >= 0, (a * b) % prime == 0
+  claim a % prime == 0 or b % prime == 0
+  decreases a
+
+  if a >= prime {
+    remainder_of_product(a, b, prime)
+    prime_divides_a_factor(prime, a % prime, b)
+  } else if a > 1 {
+    prove prime % a != 0
+    spec times = b - prime / a * (a * b / prime)
+    prove a * b == a * b / prime * prime
+    prove prime % a * b == times * prime
+    multiple_is_ignored(0, times, prime)
+    prime_divides_a_factor(prime, prime % a, b)
+  }
+}
+
+// Returns n's least divisor from `from` on.
+spec fn least_divisor(n: Int, from: Int) -> Int {
+  require 2 <= from <= n
+  decreases n - from
+  claim from <= result <= n and n % result == 0
+  claim every smaller in from..result { n % smaller != 0 }
+
+  if n % from == 0 { from } else { least_divisor(n, from + 1) }
+}
+
+pub spec fn least_factor(n: Int) -> Int {
+  opaque
+
+  require n >= 2
+  claim 2 <= result <= n and n % result == 0
+
+  least_divisor(n, 2)
+}
+
+// This is why trial division can stop at the square root, and need only try primes.
+pub proof fn least_factor_is_small_prime(n: Int) {
+  require n >= 2
+
+  spec least = least_factor(n)
+  claim is_true_prime(least)
+  claim is_true_prime(n) or least * least <= n
+
+  prove least == least_divisor(n, 2) by { unfold least_factor(n) }
+  prove every divisor in 2..least { least % divisor != 0 } by {
+    if least % divisor == 0 { divides_in_turn(divisor, least, n) }
+  }
+
+  if least < n {
+    cofactor_divides(least, n)
+    prove n / least >= 2
+    prove n / least >= least
+    product_grows(least, least, least, n / least)
+  }
+}
