@@ -6,9 +6,11 @@ pub module
 must not panic
 
 import ./src/arithmetic
+import ./src/definitions { is_probable_prime, is_true_prime, twelve_bases_suffice }
 import ./src/factoring
 import ./src/primality
 import ./src/products { product }
+import ./src/proofs/fermat
 import ./src/sieve
 
 // The failure of a call that needs the factors of zero, which no primes multiply to.
@@ -24,7 +26,19 @@ pub data PrimePower { prime: u64, exponent: Int }
 pub type Primes = sieve.Primes
 
 // Whether n is prime. Zero and one aren't.
-pub fn is_prime(n: u64) -> Bool { primality.is_prime(n) }
+pub fn is_prime(n: u64) -> Bool {
+  claim terminates
+
+  // It's exactly the Miller-Rabin test, and each of the twelve bases has a say.
+  claim result == is_probable_prime(n)
+
+  // No prime is ever rejected.
+  claim if is_true_prime(n) { result }
+  claim if twelve_bases_suffice() { result == is_true_prime(n) }
+
+  proof if is_true_prime(n) { fermat.primes_pass(n) }
+  primality.is_prime(n)
+}
 
 // Returns the least prime that is n or more, as for a hash table's capacity. There's none above
 // 2^64 - 59.

@@ -37,3 +37,12 @@ pub spec fn odd_part(n: Int) -> Int {
 
   if n > 0 and n % 2 == 0 { odd_part(n / 2) } else { n }
 }
+
+// No composite u64 passes all twelve bases (Sorenson and Webster, "Strong pseudoprimes to twelve
+// prime bases", 2017). That was shown by a long search, and isn't proved here, so a claim that
+// needs it has it as a condition.
+pub spec fn twelve_bases_suffice() -> Bool {
+  every n: u64 {
+    if is_probable_prime(n) { is_true_prime(n) }
+  }
+}

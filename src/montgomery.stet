@@ -5,6 +5,8 @@
 
 part proofs/montgomery
 
+import ./proofs/divisibility
+
 pub type Modulus {
   pub readonly n: u64,
   // n's inverse modulo 2^64.
@@ -40,11 +42,22 @@ pub fn word_inverse(odd: u64) -> u64 {
   inverse
 }
 
+// The Montgomery form of a number of any size.
+pub spec fn Modulus.form(self, x: Int) -> u64 {
+  opaque
+
+  claim result < @n
+
+  u64((max(x, 0) * (1 << 64)) % @n)
+}
+
 // Returns the Montgomery form of x.
 pub fn Modulus.form_of(self, x: u64) -> u64 {
   claim result < @n
   claim result == (x % @n * (1 << 64)) % @n
+  claim result == @form(x)
 
+  proof divisibility.remainder_of_product(x, 1 << 64, @n)
   (x % @n).div_wide(0, @n).1
 }
 
