@@ -84,7 +84,11 @@ pub fn factors(n: u64) -> List<u64> fails Zero {
   claim fails == (n == 0)
   claim if succeeds { product(result) == n and result.is_sorted() }
   claim if succeeds {
-    every factor in result { factor >= 2 }
+    every factor in result { factor >= 2 and is_prime(factor) }
+  }
+
+  claim if succeeds and twelve_bases_suffice() {
+    every factor in result { is_true_prime(factor) }
   }
 
   if n == 0 { fail Zero {} }

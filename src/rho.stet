@@ -3,7 +3,9 @@
 // The walk x -> x^2 + c repeats modulo a prime factor p after about sqrt(p) steps. Two of its
 // positions then differ by a multiple of p, which a gcd with n reveals.
 
+import ./definitions { is_true_prime }
 import ./montgomery { Modulus }
+import ./proofs/divisibility
 
 // One gcd covers this many steps.
 const batch_size = 256
@@ -16,6 +18,7 @@ const last_lap = 22
 pub fn find_divisor(n: u64, attempts: u8 = 32) -> u64? {
   require n > 1 and n % 2 == 1
   claim if result is some(divisor) { 1 < divisor < n and n % divisor == 0 }
+  claim (result is none) == is_true_prime(n)
 
   // A square gives the walks only one prime to find, so it would be their slowest case.
   root = n.isqrt()
@@ -29,7 +32,16 @@ pub fn find_divisor(n: u64, attempts: u8 = 32) -> u64? {
   }
 
   // No input is known to get this far, but nothing says that rho has to succeed.
+  spec least = divisibility.least_factor(n)
+  proof divisibility.least_factor_is_small_prime(n)
+  prove least % 2 == 1 by {
+    if least % 2 == 0 { divisibility.divides_in_turn(2, least, n) }
+  }
+
+  prove is_true_prime(n) or least <= root by { product_grows(root + 1, root + 1, least, least) }
   for divisor in 3..=root by 2 {
+    invariant divisor % 2 == 1 and divisor <= least
+
     if n % divisor == 0 { return divisor }
   }
 

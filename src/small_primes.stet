@@ -45,10 +45,23 @@ proof fn inverse_finds_quotient(n: u64, value: u64, inverse: u64) {
   }
 }
 
-pub proof fn table_is_exact() { claim lists_odd_primes(odd_primes, limit) }
+// Where trial division has got to, once it has tried the table's first few primes.
+pub spec fn tried_up_to(count: Int) -> Int {
+  if 0 <= count < odd_primes.size { odd_primes[count].value } else { limit }
+}
+
+pub proof fn none_is_skipped(i: Int) {
+  require 0 <= i < odd_primes.size
+  claim is_true_prime(odd_primes[i].value)
+  claim every n in odd_primes[i].value + 1..tried_up_to(i + 1) { not is_true_prime(n) }
+
+  table_is_exact()
+}
+
+proof fn table_is_exact() { claim lists_odd_primes(odd_primes, limit) }
 
 // The table has the odd primes below `end`, in ascending order, and nothing else.
-pub spec fn lists_odd_primes(table: [SmallPrime], end: Int) -> Bool {
+spec fn lists_odd_primes(table: [SmallPrime], end: Int) -> Bool {
   (every prime in table { prime.value < end and is_true_prime(prime.value) })
     and (every j in 0..table.size {
       every i in 0..j { table[i].value < table[j].value }

@@ -111,3 +111,29 @@ pub proof fn least_factor_is_small_prime(n: Int) {
     product_grows(least, least, least, n / least)
   }
 }
+
+// Trial division has ruled out every prime below `end`.
+pub spec fn has_no_factor_below(n: Int, end: Int) -> Bool {
+  every prime in 2..end {
+    if is_true_prime(prime) { n % prime != 0 }
+  }
+}
+
+pub proof fn survivor_is_prime(n: Int, end: Int) {
+  require n >= 2, end >= 0, has_no_factor_below(n, end)
+  claim if n < end * end { is_true_prime(n) }
+
+  least_factor_is_small_prime(n)
+  product_grows(end, end, least_factor(n), least_factor(n))
+}
+
+pub proof fn divisor_survives(divisor: Int, n: Int, end: Int) {
+  require divisor > 0, n > 0, n % divisor == 0, has_no_factor_below(n, end)
+  claim has_no_factor_below(divisor, end)
+
+  prove every prime in 2..end {
+    if divisor % prime == 0 { n % prime == 0 }
+  } by {
+    divides_in_turn(prime, divisor, n)
+  }
+}
