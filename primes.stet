@@ -95,13 +95,33 @@ pub fn factors(n: u64) -> List<u64> fails Zero {
   factoring.factors(n)
 }
 
+// Each power's prime, as many times as its exponent says.
+spec fn spelled_out(powers: [PrimePower]) -> [u64] {
+  last = powers.last() else return []
+  spelled_out(powers[..powers.size - 1]) + products.repeated(last.prime, last.exponent)
+}
+
 // Returns each of n's prime factors once, in ascending order, with the number of times it occurs.
 pub fn prime_powers(n: u64) -> List<PrimePower> fails Zero {
   claim terminates
   claim fails == (n == 0)
+  claim if succeeds { spelled_out(result) == factors(n) }
+  claim if succeeds {
+    every power in result { power.exponent >= 1 and is_prime(power.prime) }
+  }
 
+  claim if succeeds {
+    every i in 1..result.size { result[i - 1].prime < result[i].prime }
+  }
+
+  all = factors(n)
   var powers = List<PrimePower>()
-  for prime in factors(n) {
+  for done, prime in all {
+    invariant spelled_out(powers) == all[..done]
+    invariant every power in powers { 1 <= power.exponent <= done and is_prime(power.prime) }
+    invariant every i in 1..powers.size { powers[i - 1].prime < powers[i].prime }
+    invariant if powers.last() is some(last) { done > 0 and last.prime == all[done - 1] }
+
     if edit powers.last() is some(last) and last.prime == prime {
       last.exponent += 1
     } else {

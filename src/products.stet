@@ -7,6 +7,10 @@ pub spec fn product(numbers: [u64]) -> Int {
   product(numbers[..numbers.size - 1]) * last
 }
 
+pub spec fn repeated(number: u64, count: Int) -> [u64] {
+  if count <= 0 { [] } else { repeated(number, count - 1) + [number] }
+}
+
 pub proof fn product_of_push(numbers: [u64], last: u64) {
   claim product(numbers + [last]) == product(numbers) * last
 }
