@@ -6,7 +6,9 @@ pub module
 must not panic
 
 import ./src/arithmetic
-import ./src/definitions { is_probable_prime, is_true_prime, twelve_bases_suffice }
+import ./src/definitions {
+  has_divisors_once, is_probable_prime, is_true_prime, twelve_bases_suffice,
+}
 import ./src/factoring
 import ./src/primality
 import ./src/products { product }
@@ -139,6 +141,8 @@ pub fn divisors(n: u64) -> List<u64> fails Zero {
   claim if succeeds {
     result.is_sorted() and every divisor in result { divisor > 0 and n % divisor == 0 }
   }
+
+  claim if succeeds and twelve_bases_suffice() { has_divisors_once(result, n) }
 
   arithmetic.divisors(factors(n))
 }

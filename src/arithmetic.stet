@@ -1,22 +1,33 @@
 // What follows from a number's prime factors. Each function takes them in ascending order, with
 // repeats.
 
+part proofs/divisors
+
+import ./definitions { has_divisors_once, is_true_prime }
 import ./products { product }
+import ./proofs/divisibility
 
 // What keeps the arithmetic here from overflowing.
 spec fn are_factors(factors: [u64]) -> Bool {
   product(factors) <= u64.max_value() and every factor in factors { factor >= 2 }
 }
 
+// What makes the answers right.
+pub spec fn are_sorted_primes(factors: [u64]) -> Bool {
+  factors.is_sorted() and every factor in factors { is_true_prime(factor) }
+}
+
 pub fn divisors(factors: [u64]) -> List<u64> {
   proved require are_factors(factors)
   claim result.is_sorted()
   claim every divisor in result { divisor > 0 and product(factors) % divisor == 0 }
+  claim if are_sorted_primes(factors) { has_divisors_once(result, product(factors)) }
 
   var found: List<u64> = [1], newest = 0
   for i, prime in factors {
     invariant 0 <= newest <= found.size
     invariant every divisor in found { divisor > 0 and product(factors[..i]) % divisor == 0 }
+    invariant if are_sorted_primes(factors) { is_stage(factors, i, found, newest) }
 
     spec before = product(factors[..i])
     proof products.prefix_grows(factors, i)
@@ -31,14 +42,16 @@ pub fn divisors(factors: [u64]) -> List<u64> {
     // A repeated prime multiplies only the divisors that its last occurrence added, since
     // multiplying the others would give those again.
     start = if is_repeat(factors, i) { newest } else { 0 }
+    spec (earlier, earlier_newest) = (found, newest)
     newest = found.size
-    spec earlier = found
     for at in start..newest {
-      invariant earlier.is_prefix_of(found)
+      invariant extends_by_multiples(found, earlier, start, at, prime)
       invariant every divisor in found { divisor > 0 and (before * prime) % divisor == 0 }
 
       found.push(found[at] * prime)
     }
+
+    proof if are_sorted_primes(factors) { next_stage(factors, i, earlier, earlier_newest, found) }
   }
 
   found.sort()

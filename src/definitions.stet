@@ -46,3 +46,13 @@ pub spec fn twelve_bases_suffice() -> Bool {
     if is_probable_prime(n) { is_true_prime(n) }
   }
 }
+
+// Each of n's divisors is in the list, and nothing is there twice.
+pub spec fn has_divisors_once(list: [u64], n: Int) -> Bool {
+  (every divisor: u64 {
+    if divisor > 0 and n % divisor == 0 { list.has(divisor) }
+  })
+    and every j in 0..list.size {
+      every i in 0..j { list[i] != list[j] }
+    }
+}

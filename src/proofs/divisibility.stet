@@ -137,3 +137,30 @@ pub proof fn divisor_survives(divisor: Int, n: Int, end: Int) {
     divides_in_turn(prime, divisor, n)
   }
 }
+
+pub proof fn factor_cancels(divisor: Int, n: Int, factor: Int) {
+  require divisor > 0, n > 0, factor > 0
+  claim ((n * factor) % (divisor * factor) == 0) == (n % divisor == 0)
+
+  product_grows(n % divisor + 1, factor, divisor, factor)
+  division_is_unique(n * factor, divisor * factor, n / divisor, n % divisor * factor)
+}
+
+// The divisors that a prime adds to n's are all multiples of it.
+pub proof fn new_divisor_has_prime(divisor: Int, n: Int, prime: Int) {
+  require divisor > 0, n > 0, is_true_prime(prime), (n * prime) % divisor == 0, n % divisor != 0
+  claim divisor % prime == 0 and divisor / prime > 0 and n % (divisor / prime) == 0
+
+  spec times = n * prime / divisor
+  prove divisor * times == n * prime
+  multiple_is_divisible(prime, n)
+  prime_divides_a_factor(prime, divisor, times)
+  if times % prime == 0 {
+    prove n * prime == divisor * (times / prime) * prime
+    prove n == divisor * (times / prime)
+    multiple_is_divisible(divisor, times / prime)
+  }
+
+  cofactor_divides(prime, divisor)
+  factor_cancels(divisor / prime, n, prime)
+}
