@@ -7,7 +7,7 @@ must not panic
 
 import ./src/arithmetic
 import ./src/definitions {
-  has_divisors_once, is_probable_prime, is_true_prime, twelve_bases_suffice,
+  coprime_count, has_divisors_once, is_probable_prime, is_true_prime, twelve_bases_suffice,
 }
 import ./src/factoring
 import ./src/primality
@@ -152,6 +152,7 @@ pub fn totient(n: u64) -> u64 fails Zero {
   claim terminates
   claim fails == (n == 0)
   claim if succeeds { 1 <= result <= n }
+  claim if succeeds and twelve_bases_suffice() { result == coprime_count(n, n) }
 
   arithmetic.totient(factors(n))
 }

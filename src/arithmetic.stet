@@ -3,8 +3,9 @@
 
 part proofs/divisors
 
-import ./definitions { has_divisors_once, is_true_prime }
+import ./definitions { coprime_count, has_divisors_once, is_true_prime }
 import ./products { product }
+import ./proofs/coprimes
 import ./proofs/divisibility
 
 // What keeps the arithmetic here from overflowing.
@@ -62,10 +63,21 @@ pub fn divisors(factors: [u64]) -> List<u64> {
 pub fn totient(factors: [u64]) -> u64 {
   proved require are_factors(factors)
   claim 1 <= result <= product(factors)
+  claim if are_sorted_primes(factors) {
+    result == coprime_count(product(factors), product(factors))
+  }
 
   var count: u64 = 1
   for i, prime in factors {
-    invariant 1 <= count <= product(factors[..i])
+    spec before = product(factors[..i])
+
+    invariant 1 <= count <= before
+    invariant if are_sorted_primes(factors) { count == coprime_count(before, before) }
+
+    proof if are_sorted_primes(factors) {
+      repeat_divides_product(factors, i)
+      coprimes.totient_grows(before, prime)
+    }
 
     proof products.prefix_grows(factors, i)
     count *= if is_repeat(factors, i) { prime } else { prime - 1 }

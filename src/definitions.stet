@@ -56,3 +56,12 @@ pub spec fn has_divisors_once(list: [u64], n: Int) -> Bool {
       every i in 0..j { list[i] != list[j] }
     }
 }
+
+pub spec fn share_no_factor(a: Int, b: Int) -> Bool {
+  every divisor in 2..=b { a % divisor != 0 or b % divisor != 0 }
+}
+
+// How many of the numbers from 1 to `last` share no factor with n.
+pub spec fn coprime_count(n: Int, last: Int) -> Int {
+  if last <= 0 { 0 } else { coprime_count(n, last - 1) + Int(share_no_factor(last, n)) }
+}
