@@ -3,6 +3,8 @@
 // Only 8 of every 30 numbers are coprime to 2, 3 and 5, so one byte covers a turn of 30. Positions
 // count turns and not numbers, which also keeps them far from overflowing at the top of a u64.
 
+part proofs/segment
+
 pub const turn_size = 30
 
 // The numbers that a byte's bits stand for, within its turn.
@@ -34,17 +36,42 @@ type Turn = Int where 0 <= it <= Int(u64.max_value() / turn_size)
 // A new one is empty.
 pub type Segment {
   pub readonly low: u64 = u64.max_value(),
-  high: u64 = 0,
+  pub readonly high: u64 = 0,
   first_turn: Turn = 0,
   bytes: List<u8> = [],
 }
+  claim if @low <= @high {
+    @first_turn == @low / turn_size and @bytes.size == @high / turn_size - @first_turn + 1 + padding
+  }
 
-pub fn Segment.new() -> Segment { Segment {} }
+// Whether n is in the range, and hasn't been crossed off.
+pub spec fn Segment.has(self, n: u64) -> Bool {
+  opaque
+
+  claim if result { @low <= n <= @high }
+
+  @low <= n <= @high and is_marked(@bytes, @first_turn, n)
+}
+
+// Whether n is there, and the cursor hasn't passed it.
+pub spec fn Segment.has_ahead(self, cursor: Int, n: u64) -> Bool {
+  @has(n) and (cursor <= 0 or n >= number_at(@first_turn, cursor))
+}
+
+pub fn Segment.new() -> Segment {
+  claim result.low == u64.max_value() and result.high == 0
+
+  Segment {}
+}
 
 // Starts again with every number in low..=high that's coprime to 30. The memory is reused.
 pub fn Segment.reset(edit self, low: u64, high: u64) {
   require low <= high
-  claim @low == low
+  claim @low == low and @high == high
+  claim @turn_count() == high / turn_size - low / turn_size + 1
+  claim every n: u64 {
+    @has(n) == (low <= n <= high and n % 2 != 0 and n % 3 != 0 and n % 5 != 0)
+  }
 
   @low = low
   @high = high
@@ -52,6 +79,12 @@ pub fn Segment.reset(edit self, low: u64, high: u64) {
   @bytes.clear()
   @bytes.grow_by(Int(high / turn_size) - @first_turn + 1, 0xff)
   @bytes.grow_by(padding, 0)
+  prove every n: u64 {
+    @has(n) == (low <= n <= high and n % 2 != 0 and n % 3 != 0 and n % 5 != 0)
+  } by {
+    unfold @has(n)
+    full_byte_has_spokes(n)
+  }
 }
 
 pub fn Segment.turn_count(self) -> Size { max(@bytes.size - padding, 0) }
@@ -59,21 +92,38 @@ pub fn Segment.turn_count(self) -> Size { max(@bytes.size - padding, 0) }
 // Returns the next number that hasn't been crossed off, and moves the cursor past it. A cursor
 // starts at 0.
 pub inline fn Segment.next(self, edit cursor: Int) -> u64? {
+  proved require cursor >= 0
+  claim cursor >= old cursor
   claim if result is some(n) {
     @low <= n <= @high and old cursor < cursor <= 8 * @bytes.size
   }
 
+  claim if result is some(n) { @has_ahead(old cursor, n) }
+  claim every other: u64 {
+    @has_ahead(cursor, other) == (@has_ahead(old cursor, other) and result != other)
+  }
+
+  claim every other: u64 {
+    if @has_ahead(cursor, other) { result is some(n) and n < other }
+  }
+
   while @bytes.le64(cursor >> 3) is some(word) {
     invariant cursor >= old cursor
+    invariant every other: u64 { @has_ahead(cursor, other) == @has_ahead(old cursor, other) }
     decreases 8 * @bytes.size - cursor
 
     bits = word >> (cursor & 7)
     if bits == 0 {
+      proof empty_word(@bytes, cursor)
+      proof @skip_clear_bits(cursor, (cursor & ~7) + 64)
       cursor = (cursor & ~7) + 64
       continue
     }
 
     bit = cursor + bits.trailing_zeros()
+    proof first_set_bit(@bytes, cursor)
+    proof @skip_clear_bits(cursor, bit)
+    proof @pass_set_bit(bit)
     cursor = bit + 1
 
     // The first and last turns may reach outside the range, and even past the largest u64.
@@ -82,6 +132,7 @@ pub inline fn Segment.next(self, edit cursor: Int) -> u64? {
     if number >= @low { return u64(number) }
   }
 
+  proof @nothing_past_end(cursor)
   none
 }
 

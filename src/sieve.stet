@@ -39,7 +39,7 @@ pub type Primes {
   known_to: u32 = 0,
   tuning: Tuning = Tuning {},
 }
-  claim @known.low >= 7
+  claim @known.low >= 7 and @cursor >= 0
 
 pub fn between(low: u64, high: u64) -> Primes { Primes { low, high } }
 
