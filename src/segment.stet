@@ -3,7 +3,9 @@
 // Only 8 of every 30 numbers are coprime to 2, 3 and 5, so one byte covers a turn of 30. Positions
 // count turns and not numbers, which also keeps them far from overflowing at the top of a u64.
 
-part proofs/segment
+part proofs/segment, proofs/crossing_off
+
+import ./proofs/divisibility
 
 pub const turn_size = 30
 
@@ -136,10 +138,24 @@ pub inline fn Segment.next(self, edit cursor: Int) -> u64? {
   none
 }
 
+// Whether crossing off a prime in the turns from..to removes n. Any multiple in the same turn as
+// the prime's square goes too.
+pub spec fn Segment.is_hit(self, n: u64, prime: Int, from: Int, to: Int) -> Bool {
+  require prime > 0
+
+  n % prime == 0
+    and n / turn_size >= prime * prime / turn_size
+    and from <= n / turn_size - @low / turn_size < to
+}
+
 // Crosses off a prime's multiples, from its square on, in the segment's turns from..to.
 pub fn Segment.cross_off(edit self, prime: u32, from: Int, to: Int) {
   require prime >= 7 and 0 <= from and to <= @turn_count()
   claim @turn_count() == (old self).turn_count() and @low == old @low
+  claim @high == old @high
+  claim every n: u64 {
+    @has(n) == ((old self).has(n) and not @is_hit(n, prime, from, to))
+  }
 
   stride = Int(prime)
   start = max(from, Int(u64(prime) * prime / turn_size) - @first_turn)
@@ -150,19 +166,41 @@ pub fn Segment.cross_off(edit self, prime: u32, from: Int, to: Int) {
   phase = (@first_turn + start) % stride
   landing = landings[prime % turn_size]
   var offsets = [0; 8]
+  spec first = @first_turn + start
   for i in 0..8 {
+    invariant every j in 0..i { is_offset(offsets[j], first, prime, j) }
+
+    proof landing_is_exact(first, prime, i)
     offset = Int(prime / turn_size) * spokes[i] + landing.turns[i] - phase
     offsets[i] = if offset < 0 { offset + stride } else { offset }
   }
 
   edit turns = @bytes[start..to]
+  spec before = turns
+  proof nothing_is_crossed_off(before, first, prime)
   var at = 0
   while at + stride <= turns.size {
-    for i in 0..8 { turns[at + offsets[i]] &= landing.masks[i] }
+    invariant at >= 0 and at % stride == 0 and is_crossed_off(turns, before, first, prime, at, 0)
+
+    for i in 0..8 {
+      invariant is_crossed_off(turns, before, first, prime, at, i)
+
+      proof next_spoke(turns, before, first, prime, at, i, offsets[i])
+      turns[at + offsets[i]] &= landing.masks[i]
+    }
+
+    proof next_stride(turns, before, first, prime, at)
     at += stride
   }
 
   for i in 0..8 {
+    invariant is_crossed_off(turns, before, first, prime, at, i)
+
+    proof next_spoke(turns, before, first, prime, at, i, offsets[i])
     if at + offsets[i] < turns.size { turns[at + offsets[i]] &= landing.masks[i] }
   }
+
+  proof next_stride(turns, before, first, prime, at)
+  proof all_are_crossed_off(turns, before, first, prime, at + stride)
+  proof @only_part_changed(old self, prime, from, to)
 }
