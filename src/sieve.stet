@@ -34,9 +34,8 @@ pub type Primes {
   cursor: Int = 0,
   // What's left of the segment is known to be prime if it's no more than this.
   certain_to: u64 = 0,
-  // The primes from 7 to `known_to`, which segments are sieved by.
+  // The primes from 7 up, which segments are sieved by.
   known: Segment = Segment(),
-  known_to: u32 = 0,
   tuning: Tuning = Tuning {},
 }
   claim @known.low >= 7 and @cursor >= 0
@@ -80,25 +79,27 @@ fn Primes.sieve_segment(edit self, low: u64) {
 
   affordable = min(i128(@segment.turn_count()) * @tuning.depth_per_turn, @tuning.max_depth)
   depth = u32(min(high.isqrt(), affordable))
-  @find_primes_to(depth)
+  find_primes_to(edit @known, depth, @tuning.max_depth)
   cross_off_all(edit @segment, @known, depth, @tuning.block)
 
   // A composite that's left has two factors above the depth, so it's at least (depth + 1)^2.
   @certain_to = u64(depth) * (u64(depth) + 2)
 }
 
-fn Primes.find_primes_to(edit self, depth: u32) {
-  if depth < 7 or depth <= @known_to { return }
+fn find_primes_to(edit known: Segment, depth: u32, max_depth: u32) {
+  proved require known.low >= 7
+  claim known.low >= 7
+
+  if depth < 7 or depth <= known.high { return }
 
   // Doubling keeps the work of starting over in proportion to the final depth.
-  @known_to = max(depth, min(@known_to.saturating_mul(2), @tuning.max_depth))
-  @known.reset(7, @known_to)
-  root = @known_to.isqrt()
+  known.reset(7, max(depth, min(2 * known.high, max_depth)))
+  root = known.high.isqrt()
   var cursor = 0
-  while @known.next(edit cursor) is some(prime) and prime <= root {
-    decreases 8 * (@known.turn_count() + 8) - cursor
+  while known.next(edit cursor) is some(prime) and prime <= root {
+    decreases 8 * (known.turn_count() + 8) - cursor
 
-    @known.cross_off(u32(prime), 0, @known.turn_count())
+    known.cross_off(u32(prime), 0, known.turn_count())
   }
 }
 
