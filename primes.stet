@@ -78,7 +78,11 @@ pub fn at_most(n: u64) -> u64? {
 // Returns the primes from low to high, including both, in ascending order. There are none if low is
 // above high. They're found as they're asked for, in a few megabytes whatever the range, so loop
 // over them with `for`, or call `list()` or `count()`.
-pub fn between(low: u64, high: u64) -> Primes { sieve.between(low, high) }
+pub fn between(low: u64, high: u64) -> Primes {
+  claim every n: u64 { result.awaits(n) == (low <= n <= high) }
+
+  sieve.between(low, high)
+}
 
 // Returns n's prime factors in ascending order, with repeats, so 12 gives [2, 2, 3]. One has none.
 pub fn factors(n: u64) -> List<u64> fails Zero {

@@ -50,7 +50,9 @@ pub type Segment {
 pub spec fn Segment.has(self, n: u64) -> Bool {
   opaque
 
-  claim if result { @low <= n <= @high }
+  claim if result {
+    @low <= n <= @high and n / turn_size - @low / turn_size < @turn_count()
+  }
 
   @low <= n <= @high and is_marked(@bytes, @first_turn, n)
 }

@@ -7,7 +7,12 @@
 // Segments start small and double, and the depth grows with them, so a caller who only wants a few
 // primes pays for only a few.
 
+part proofs/sieve
+
+import ./definitions { is_probable_prime, is_true_prime }
 import ./primality
+import ./proofs/divisibility
+import ./proofs/fermat
 import ./segment { Segment, turn_size }
 
 // A size in turns, which take a byte each.
@@ -39,17 +44,50 @@ pub type Primes {
   tuning: Tuning = Tuning {},
 }
   claim @known.low >= 7 and @cursor >= 0
+  claim has_primes_to(@known, @known.high)
+  claim every n: u64 {
+    if @segment.has(n) and n <= @certain_to { is_true_prime(n) }
+  }
+  claim every n: u64 {
+    if @segment.has(n) and @low is some(start) { n < start }
+  }
 
-pub fn between(low: u64, high: u64) -> Primes { Primes { low, high } }
+// Whether n is still to come, should it turn out to be prime.
+pub spec fn Primes.awaits(self, n: u64) -> Bool {
+  @segment.has_ahead(@cursor, n) or (@low is some(start) and start <= n <= @high)
+}
+
+pub fn between(low: u64, high: u64) -> Primes {
+  claim every n: u64 { result.awaits(n) == (low <= n <= high) }
+
+  Primes { low, high }
+}
 
 pub Primes is Iterator {
   fn next(edit self) -> u64? {
     claim terminates
 
+    // What it returns is from the range, and is accepted by `is_prime`.
+    claim if result is some(prime) { (old self).awaits(prime) and is_probable_prime(prime) }
+
+    // All that comes later is larger, and nothing comes after none.
+    claim every n: u64 {
+      if @awaits(n) { (old self).awaits(n) and result is some(prime) and prime < n }
+    }
+
+    // No prime is skipped.
+    claim every n: u64 {
+      if (old self).awaits(n) and is_true_prime(n) { result == n or @awaits(n) }
+    }
+
     loop {
+      invariant only_drops_composites(old self, self)
       decreases if @low is some(start) { u64.max_value() - start + 1 } else { 0 }
 
       while @segment.next(edit @cursor) is some(candidate) {
+        invariant only_drops_composites(old self, self)
+
+        proof if is_true_prime(candidate) { fermat.primes_pass(candidate) }
         if candidate <= @certain_to or primality.is_prime(candidate) { return candidate }
       }
 
@@ -58,6 +96,7 @@ pub Primes is Iterator {
 
       // A segment has no bits for 2, 3 and 5.
       if low < 7 {
+        proof below_seven(low)
         @low = low + 1
         if low is 2 | 3 | 5 { return low }
       } else {
@@ -69,6 +108,9 @@ pub Primes is Iterator {
 
 fn Primes.sieve_segment(edit self, low: u64) {
   require low <= @high
+  proved require @low == low and low >= 7
+  proved require every n: u64 { not @segment.has_ahead(@cursor, n) }
+  claim only_drops_composites(old self, self)
   claim @low is none or (@low is some(start) and start > low)
 
   turns = min(max(2 * @segment.turn_count(), @tuning.first_segment), @tuning.max_segment)
@@ -76,6 +118,7 @@ fn Primes.sieve_segment(edit self, low: u64) {
   @low = high.checked_add(1)
   @segment.reset(low, high)
   @cursor = 0
+  proof primes_have_bits()
 
   affordable = min(i128(@segment.turn_count()) * @tuning.depth_per_turn, @tuning.max_depth)
   depth = u32(min(high.isqrt(), affordable))
@@ -84,41 +127,76 @@ fn Primes.sieve_segment(edit self, low: u64) {
 
   // A composite that's left has two factors above the depth, so it's at least (depth + 1)^2.
   @certain_to = u64(depth) * (u64(depth) + 2)
+  prove every n: u64 {
+    if @segment.has(n) and n <= @certain_to { is_true_prime(n) }
+  } by {
+    survivor_is_prime(n, depth)
+  }
 }
 
 fn find_primes_to(edit known: Segment, depth: u32, max_depth: u32) {
-  proved require known.low >= 7
-  claim known.low >= 7
+  proved require known.low >= 7 and has_primes_to(known, known.high)
+  claim known.low >= 7 and has_primes_to(known, max(depth, known.high))
 
   if depth < 7 or depth <= known.high { return }
 
   // Doubling keeps the work of starting over in proportion to the final depth.
   known.reset(7, max(depth, min(2 * known.high, max_depth)))
+  proof primes_have_bits()
+  spec full = known
   root = known.high.isqrt()
   var cursor = 0
   while known.next(edit cursor) is some(prime) and prime <= root {
+    invariant cursor >= 0 and keeps_primes(full, known)
     decreases 8 * (known.turn_count() + 8) - cursor
 
+    proof hits_composites(known, prime, 0, known.turn_count())
     known.cross_off(u32(prime), 0, known.turn_count())
   }
 }
 
 // Crosses off the multiples of the known primes that are no more than `depth`.
 fn cross_off_all(edit segment: Segment, known: Segment, depth: u32, block: Turns) {
-  proved require known.low >= 7
+  proved require known.low >= 7 and has_primes_to(known, depth)
+  claim keeps_primes(old segment, segment)
+  claim every n: u64 {
+    if segment.has(n) { not is_caught(n, depth) }
+  }
 
   // A small prime hits every cache line, so all the small ones finish one block before the next.
   small = min(block / 8, depth)
   for from in 0..segment.turn_count() by Int(block) {
+    invariant keeps_primes(old segment, segment)
+    invariant every n: u64 {
+      if segment.has(n) and is_caught(n, small) { turn_of(segment, n) >= from }
+    }
+
     to = min(from + block, segment.turn_count())
     var cursor = 0
     while known.next(edit cursor) is some(prime) and prime <= small {
+      invariant cursor >= 0 and keeps_primes(old segment, segment)
+      invariant every n: u64 {
+        if segment.has(n) and is_caught(n, small) {
+          turn_of(segment, n) >= from
+            and (turn_of(segment, n) >= to or known.has_ahead(cursor, catcher(n)))
+        }
+      }
+
+      proof hits_composites(segment, prime, from, to)
       segment.cross_off(u32(prime), from, to)
     }
   }
 
   var cursor = 0
   while known.next(edit cursor) is some(prime) and prime <= depth {
+    invariant cursor >= 0 and keeps_primes(old segment, segment)
+    invariant every n: u64 {
+      if segment.has(n) and is_caught(n, depth) {
+        catcher(n) > small and known.has_ahead(cursor, catcher(n))
+      }
+    }
+
+    proof hits_composites(segment, prime, 0, segment.turn_count())
     if prime > small { segment.cross_off(u32(prime), 0, segment.turn_count()) }
   }
 }

@@ -1,0 +1,36 @@
+// Claims that span several of the package's calls. Nothing imports this file.
+
+import ./primes
+import ./src/definitions { is_true_prime, twelve_bases_suffice }
+
+// What a `for` over a whole range sees.
+pub fn loop_over(low: u64, high: u64) -> List<u64> {
+  claim every n in result { low <= n <= high and primes.is_prime(n) }
+  claim every i in 1..result.size { result[i - 1] < result[i] }
+  claim every n: u64 {
+    if low <= n <= high and is_true_prime(n) { result.has(n) }
+  }
+
+  claim if twelve_bases_suffice() {
+    every n: u64 { result.has(n) == (low <= n <= high and is_true_prime(n)) }
+  }
+
+  var seen = List<u64>()
+  for prime in primes.between(low, high) {
+    invariant every n in seen { low <= n <= high and primes.is_prime(n) }
+    invariant every i in 1..seen.size { seen[i - 1] < seen[i] }
+    invariant every n: u64 {
+      if _rest.awaits(n) {
+        low <= n <= high and (seen.is_empty() or seen[seen.size - 1] < n)
+      }
+    }
+
+    invariant every n: u64 {
+      if low <= n <= high and is_true_prime(n) { seen.has(n) or _rest.awaits(n) }
+    }
+
+    seen.push(prime)
+  }
+
+  seen
+}

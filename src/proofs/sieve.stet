@@ -1,0 +1,91 @@
+// Why the sieve keeps every prime, and why what it's certain of is prime.
+
+part of sieve
+
+spec fn has_primes_to(known: Segment, depth: Int) -> Bool {
+  every n: u64 {
+    if 7 <= n <= depth and is_true_prime(n) { known.has(n) }
+  }
+}
+
+// The segment has the same range, and has lost nothing but composites.
+spec fn keeps_primes(before: Segment, after: Segment) -> Bool {
+  after.low == before.low
+    and after.high == before.high
+    and after.turn_count() == before.turn_count()
+    and (every n: u64 {
+      if after.has(n) { before.has(n) }
+    })
+    and every n: u64 {
+      if before.has(n) and is_true_prime(n) { after.has(n) }
+    }
+}
+
+spec fn only_drops_composites(before: Primes, after: Primes) -> Bool {
+  (every n: u64 {
+    if after.awaits(n) { before.awaits(n) }
+  })
+    and every n: u64 {
+      if before.awaits(n) and is_true_prime(n) { after.awaits(n) }
+    }
+}
+
+spec fn turn_of(segment: Segment, n: u64) -> Int { n / turn_size - segment.low / turn_size }
+
+// The prime that's sure to cross off a composite.
+spec fn catcher(n: u64) -> u64 {
+  opaque
+
+  if n < 2 { n } else { u64(divisibility.least_factor(n)) }
+}
+
+// Whether n is a composite that sieving to this depth is sure to cross off.
+spec fn is_caught(n: u64, depth: Int) -> Bool {
+  7 <= catcher(n) <= depth and is_true_prime(catcher(n)) and not is_true_prime(n)
+}
+
+proof fn hits_composites(segment: Segment, prime: u64, from: Int, to: Int) {
+  require prime >= 7
+  claim every n: u64 {
+    if segment.is_hit(n, prime, from, to) { not is_true_prime(n) }
+  } by {
+    product_grows(7, prime, prime, prime)
+    if n % prime == 0 and n > 0 { prove n > prime }
+  }
+
+  claim every n: u64 {
+    if catcher(n) == prime and not is_true_prime(n) and from <= turn_of(segment, n) < to {
+      segment.is_hit(n, prime, from, to)
+    }
+  } by {
+    unfold catcher(n)
+    divisibility.least_factor_is_small_prime(n)
+  }
+}
+
+proof fn survivor_is_prime(n: u64, depth: Int) {
+  require n >= 7, n % 2 != 0, n % 3 != 0, n % 5 != 0
+  require depth >= 0, n <= depth * (depth + 2), not is_caught(n, depth)
+  claim is_true_prime(n)
+
+  spec least = divisibility.least_factor(n)
+  unfold catcher(n)
+  divisibility.least_factor_is_small_prime(n)
+  prove least >= 7 by {
+    if least < 7 { cases least }
+  }
+
+  product_grows(depth + 1, depth + 1, least, least)
+}
+
+proof fn primes_have_bits() {
+  claim every n: u64 {
+    if n >= 7 and is_true_prime(n) { n % 2 != 0 and n % 3 != 0 and n % 5 != 0 }
+  }
+}
+
+proof fn below_seven(n: u64) {
+  require n < 7
+  claim is_true_prime(n) == (n is 2 | 3 | 5) by { cases n }
+  claim if n is 2 | 3 | 5 { is_probable_prime(n) } by { unfold is_probable_prime(n) }
+}
