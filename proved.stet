@@ -34,3 +34,17 @@ pub fn loop_over(low: u64, high: u64) -> List<u64> {
 
   seen
 }
+
+// A range, after it has been asked for any number of primes.
+pub fn part_way_through(low: u64, high: u64, calls: u64) -> primes.Primes {
+  claim result.bytes_held() <= 4_000_000
+
+  var range = primes.between(low, high)
+  for _ in 0..calls {
+    invariant range.byte_limit() <= 4_000_000
+
+    _ = range.next()
+  }
+
+  range
+}

@@ -31,7 +31,7 @@ const landings: List<Landings> = List.filled_by(turn_size, n => {
 })
 
 // Zeros after the last turn, so that any turn can be read as the start of a word.
-const padding = 8
+pub const padding = 8
 
 type Turn = Int where 0 <= it <= Int(u64.max_value() / turn_size)
 
@@ -62,8 +62,10 @@ pub spec fn Segment.has_ahead(self, cursor: Int, n: u64) -> Bool {
   @has(n) and (cursor <= 0 or n >= number_at(@first_turn, cursor))
 }
 
+pub spec fn Segment.bytes_held(self) -> Int { @bytes.size }
+
 pub fn Segment.new() -> Segment {
-  claim result.low == u64.max_value() and result.high == 0
+  claim result.low == u64.max_value() and result.high == 0 and result.bytes_held() == 0
 
   Segment {}
 }

@@ -13,7 +13,7 @@ import ./definitions { is_probable_prime, is_true_prime }
 import ./primality
 import ./proofs/divisibility
 import ./proofs/fermat
-import ./segment { Segment, turn_size }
+import ./segment { Segment, padding, turn_size }
 
 // A size in turns, which take a byte each.
 type Turns = u32 where it > 0
@@ -44,6 +44,7 @@ pub type Primes {
   tuning: Tuning = Tuning {},
 }
   claim @known.low >= 7 and @cursor >= 0
+  claim @segment.turn_count() <= @tuning.max_segment and is_within_depth(@known, @tuning.max_depth)
   claim has_primes_to(@known, @known.high)
   claim every n: u64 {
     if @segment.has(n) and n <= @certain_to { is_true_prime(n) }
@@ -57,7 +58,17 @@ pub spec fn Primes.awaits(self, n: u64) -> Bool {
   @segment.has_ahead(@cursor, n) or (@low is some(start) and start <= n <= @high)
 }
 
+// The size of its two bitmaps. It leaves out any spare room in their lists.
+pub spec fn Primes.bytes_held(self) -> Int { @segment.bytes_held() + @known.bytes_held() }
+
+pub spec fn Primes.byte_limit(self) -> Int {
+  claim @bytes_held() <= result
+
+  @tuning.max_segment + @tuning.max_depth / turn_size + 1 + 2 * padding
+}
+
 pub fn between(low: u64, high: u64) -> Primes {
+  claim result.byte_limit() <= 4_000_000
   claim every n: u64 { result.awaits(n) == (low <= n <= high) }
 
   Primes { low, high }
@@ -66,6 +77,7 @@ pub fn between(low: u64, high: u64) -> Primes {
 pub Primes is Iterator {
   fn next(edit self) -> u64? {
     claim terminates
+    claim @byte_limit() == (old self).byte_limit()
 
     // What it returns is from the range, and is accepted by `is_prime`.
     claim if result is some(prime) { (old self).awaits(prime) and is_probable_prime(prime) }
@@ -110,7 +122,7 @@ fn Primes.sieve_segment(edit self, low: u64) {
   require low <= @high
   proved require @low == low and low >= 7
   proved require every n: u64 { not @segment.has_ahead(@cursor, n) }
-  claim only_drops_composites(old self, self)
+  claim only_drops_composites(old self, self) and @tuning == old @tuning
   claim @low is none or (@low is some(start) and start > low)
 
   turns = min(max(2 * @segment.turn_count(), @tuning.first_segment), @tuning.max_segment)
@@ -136,7 +148,9 @@ fn Primes.sieve_segment(edit self, low: u64) {
 
 fn find_primes_to(edit known: Segment, depth: u32, max_depth: u32) {
   proved require known.low >= 7 and has_primes_to(known, known.high)
+  proved require depth <= max_depth and is_within_depth(known, max_depth)
   claim known.low >= 7 and has_primes_to(known, max(depth, known.high))
+  claim is_within_depth(known, max_depth)
 
   if depth < 7 or depth <= known.high { return }
 

@@ -1,3 +1,4 @@
+import sim
 import ../tests/plain
 
 // With these, a short range has many segments and blocks, and needs both sieving and testing.
@@ -38,4 +39,20 @@ test "memory stays within the tuning's limits, up to the last number" (sizes: (u
 test "a wide range of low numbers is sieved completely" {
   var sieve = between(0, 100_000)
   while sieve.next() is some(prime) { expect prime < 7 or prime <= sieve.certain_to }
+}
+
+// The claims count the bitmaps' bytes, and this counts all that's allocated. It skips the numbers
+// that each segment leaves, since testing them takes most of the time and no memory.
+test "at the real settings, the largest segments and the deepest table take under 5 MB" {
+  set_time_limit(120s)
+  var sieve = between(1 << 63, u64.max_value())
+  allocated = sim.bytes_allocated(() => {
+    for _ in 0..18 {
+      sieve.sieve_segment(sieve.low else panic("the range is far wider"))
+    }
+  })
+
+  expect allocated < 5_000_000
+  expect sieve.segment.turn_count() == sieve.tuning.max_segment
+  expect sieve.known.high == sieve.tuning.max_depth
 }

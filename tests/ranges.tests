@@ -1,4 +1,5 @@
 import primes
+import sim
 import ./plain
 
 const top = u64.max_value()
@@ -44,4 +45,12 @@ test "a range that has ended stays ended" {
   while range.next() is not none {}
   expect last.next() == top - 58
   for _ in 0..100 { expect range.next() is none and last.next() is none }
+}
+
+test "counting millions of primes takes under 5 MB" {
+  set_time_limit(120s)
+  var count = 0
+  allocated = sim.bytes_allocated(() => { count = primes.between(0, 500_000_000).count() })
+  expect count == 26_355_867
+  expect allocated < 5_000_000
 }

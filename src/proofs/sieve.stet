@@ -8,6 +8,10 @@ spec fn has_primes_to(known: Segment, depth: Int) -> Bool {
   }
 }
 
+spec fn is_within_depth(known: Segment, depth: u32) -> Bool {
+  known.turn_count() <= depth / turn_size + 1
+}
+
 // The segment has the same range, and has lost nothing but composites.
 spec fn keeps_primes(before: Segment, after: Segment) -> Bool {
   after.low == before.low
