@@ -17,8 +17,6 @@ pub fn loop_over(low: u64, high: u64) -> List<u64> {
 
   var seen = List<u64>()
   for prime in primes.between(low, high) {
-    invariant every n in seen { low <= n <= high and primes.is_prime(n) }
-    invariant every i in 1..seen.size { seen[i - 1] < seen[i] }
     invariant every n: u64 {
       if _rest.awaits(n) {
         low <= n <= high and (seen.is_empty() or seen[seen.size - 1] < n)
@@ -40,11 +38,7 @@ pub fn part_way_through(low: u64, high: u64, calls: u64) -> primes.Primes {
   claim result.bytes_held() <= 4_000_000
 
   var range = primes.between(low, high)
-  for _ in 0..calls {
-    invariant range.byte_limit() <= 4_000_000
-
-    _ = range.next()
-  }
+  for _ in 0..calls { _ = range.next() }
 
   range
 }

@@ -24,9 +24,7 @@ pub fn factors(n: u64) -> List<u64> {
     proof small_primes.none_is_skipped(i)
     proof if rest > 1 { divisibility.survivor_is_prime(rest, prime.value) }
     if prime.value * prime.value > rest { break }
-    spec before = rest
     if prime.divides(rest) { divide_out(prime.value, edit rest, edit found) }
-    proof divisibility.divisor_survives(rest, before, prime.value)
   }
 
   if rest > 1 { split_into_primes(rest, edit found) }
@@ -46,11 +44,8 @@ fn divide_out(prime: u64, edit rest: u64, edit found: List<u64>) {
 
   proof fermat.primes_pass(prime)
   while rest % prime == 0 {
-    invariant rest > 0 and old rest % rest == 0
     decreases rest
 
-    proof divisibility.cofactor_divides(prime, rest)
-    proof divisibility.divides_in_turn(rest / prime, rest, old rest)
     found.push(prime)
     rest /= prime
   }
@@ -84,7 +79,6 @@ fn split_into_primes(n: u64, edit found: List<u64>) {
       prove part / divisor >= 3 and divisor + part / divisor < part
       proof divisibility.cofactor_divides(divisor, part)
       proof divisibility.divisor_survives(divisor, part, small_primes.limit)
-      proof divisibility.divisor_survives(part / divisor, part, small_primes.limit)
       pending.push(divisor)
       pending.push(part / divisor)
     } else {

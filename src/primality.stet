@@ -18,14 +18,11 @@ pub fn is_prime(n: u64) -> Bool {
   claim terminates
   claim result == is_probable_prime(n)
 
-  proof easy_cases(n)
   if n < 2 { return false }
   if n % 2 == 0 { return n == 2 }
 
   // Miller-Rabin would reject a prime that is one of its own bases.
   for i, prime in small_primes.odd_primes[..odd_bases.size] {
-    invariant every j in 0..i { n % odd_bases[j] != 0 }
-
     proof first_primes_are_bases(i)
     proof multiple_of_base(n, odd_bases[i])
     if prime.divides(n) { return n == prime.value }
@@ -38,7 +35,6 @@ pub fn is_prime(n: u64) -> Bool {
   twos = (n - 1).trailing_zeros()
   exponent = (n - 1) >> twos
   proof twos_are_unique(n - 1, exponent, twos)
-  proof unfold is_probable_prime(n)
   prove is_probable_prime(n)
     == (passes_base(n, 2) and every base in odd_bases { passes_base(n, base) })
 
@@ -85,7 +81,6 @@ fn power_of_two(modulus: Modulus, exponent: u64) -> u64 {
   claim result < modulus.n
   claim result == modulus.form(Int(2).power(exponent))
 
-  proof modulus.forms_of_units()
   var power = modulus.one
   for bit in reverse 0..exponent.bit_width() {
     invariant power == raised_to_top_bits(modulus, 2, exponent, bit)
@@ -106,7 +101,6 @@ fn powers_of_odd_bases(modulus: Modulus, exponent: u64) -> [u64; 11] {
   claim every power in result { power < modulus.n }
   claim every i, power in result { power == modulus.form(Int(odd_bases[i]).power(exponent)) }
 
-  proof modulus.forms_of_units()
   var bases = [modulus.one; 11]
   for i in 0..bases.size { bases[i] = modulus.form_of(odd_bases[i]) }
 

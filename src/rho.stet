@@ -34,9 +34,6 @@ pub fn find_divisor(n: u64, attempts: u8 = 32) -> u64? {
   // No input is known to get this far, but nothing says that rho has to succeed.
   spec least = divisibility.least_factor(n)
   proof divisibility.least_factor_is_small_prime(n)
-  prove least % 2 == 1 by {
-    if least % 2 == 0 { divisibility.divides_in_turn(2, least, n) }
-  }
 
   prove is_true_prime(n) or least <= root by { product_grows(root + 1, root + 1, least, least) }
   for divisor in 3..=root by 2 {

@@ -85,12 +85,6 @@ pub fn Segment.reset(edit self, low: u64, high: u64) {
   @bytes.clear()
   @bytes.grow_by(Int(high / turn_size) - @first_turn + 1, 0xff)
   @bytes.grow_by(padding, 0)
-  prove every n: u64 {
-    @has(n) == (low <= n <= high and n % 2 != 0 and n % 3 != 0 and n % 5 != 0)
-  } by {
-    unfold @has(n)
-    full_byte_has_spokes(n)
-  }
 }
 
 pub fn Segment.turn_count(self) -> Size { max(@bytes.size - padding, 0) }
@@ -114,13 +108,11 @@ pub inline fn Segment.next(self, edit cursor: Int) -> u64? {
   }
 
   while @bytes.le64(cursor >> 3) is some(word) {
-    invariant cursor >= old cursor
     invariant every other: u64 { @has_ahead(cursor, other) == @has_ahead(old cursor, other) }
     decreases 8 * @bytes.size - cursor
 
     bits = word >> (cursor & 7)
     if bits == 0 {
-      proof empty_word(@bytes, cursor)
       proof @skip_clear_bits(cursor, (cursor & ~7) + 64)
       cursor = (cursor & ~7) + 64
       continue
@@ -138,7 +130,6 @@ pub inline fn Segment.next(self, edit cursor: Int) -> u64? {
     if number >= @low { return u64(number) }
   }
 
-  proof @nothing_past_end(cursor)
   none
 }
 
@@ -181,7 +172,6 @@ pub fn Segment.cross_off(edit self, prime: u32, from: Int, to: Int) {
 
   edit turns = @bytes[start..to]
   spec before = turns
-  proof nothing_is_crossed_off(before, first, prime)
   var at = 0
   while at + stride <= turns.size {
     invariant at >= 0 and at % stride == 0 and is_crossed_off(turns, before, first, prime, at, 0)
@@ -193,18 +183,13 @@ pub fn Segment.cross_off(edit self, prime: u32, from: Int, to: Int) {
       turns[at + offsets[i]] &= landing.masks[i]
     }
 
-    proof next_stride(turns, before, first, prime, at)
     at += stride
   }
 
   for i in 0..8 {
-    invariant is_crossed_off(turns, before, first, prime, at, i)
-
     proof next_spoke(turns, before, first, prime, at, i, offsets[i])
     if at + offsets[i] < turns.size { turns[at + offsets[i]] &= landing.masks[i] }
   }
 
-  proof next_stride(turns, before, first, prime, at)
-  proof all_are_crossed_off(turns, before, first, prime, at + stride)
   proof @only_part_changed(old self, prime, from, to)
 }

@@ -97,8 +97,6 @@ pub Primes is Iterator {
       decreases if @low is some(start) { u64.max_value() - start + 1 } else { 0 }
 
       while @segment.next(edit @cursor) is some(candidate) {
-        invariant only_drops_composites(old self, self)
-
         proof if is_true_prime(candidate) { fermat.primes_pass(candidate) }
         if candidate <= @certain_to or primality.is_prime(candidate) { return candidate }
       }
@@ -108,7 +106,6 @@ pub Primes is Iterator {
 
       // A segment has no bits for 2, 3 and 5.
       if low < 7 {
-        proof below_seven(low)
         @low = low + 1
         if low is 2 | 3 | 5 { return low }
       } else {
@@ -130,7 +127,6 @@ fn Primes.sieve_segment(edit self, low: u64) {
   @low = high.checked_add(1)
   @segment.reset(low, high)
   @cursor = 0
-  proof primes_have_bits()
 
   affordable = min(i128(@segment.turn_count()) * @tuning.depth_per_turn, @tuning.max_depth)
   depth = u32(min(high.isqrt(), affordable))
@@ -156,15 +152,11 @@ fn find_primes_to(edit known: Segment, depth: u32, max_depth: u32) {
 
   // Doubling keeps the work of starting over in proportion to the final depth.
   known.reset(7, max(depth, min(2 * known.high, max_depth)))
-  proof primes_have_bits()
-  spec full = known
   root = known.high.isqrt()
   var cursor = 0
   while known.next(edit cursor) is some(prime) and prime <= root {
-    invariant cursor >= 0 and keeps_primes(full, known)
     decreases 8 * (known.turn_count() + 8) - cursor
 
-    proof hits_composites(known, prime, 0, known.turn_count())
     known.cross_off(u32(prime), 0, known.turn_count())
   }
 }
@@ -180,7 +172,7 @@ fn cross_off_all(edit segment: Segment, known: Segment, depth: u32, block: Turns
   // A small prime hits every cache line, so all the small ones finish one block before the next.
   small = min(block / 8, depth)
   for from in 0..segment.turn_count() by Int(block) {
-    invariant keeps_primes(old segment, segment)
+    // The small primes have finished with the blocks before this one.
     invariant every n: u64 {
       if segment.has(n) and is_caught(n, small) { turn_of(segment, n) >= from }
     }
@@ -188,7 +180,6 @@ fn cross_off_all(edit segment: Segment, known: Segment, depth: u32, block: Turns
     to = min(from + block, segment.turn_count())
     var cursor = 0
     while known.next(edit cursor) is some(prime) and prime <= small {
-      invariant cursor >= 0 and keeps_primes(old segment, segment)
       invariant every n: u64 {
         if segment.has(n) and is_caught(n, small) {
           turn_of(segment, n) >= from
@@ -203,7 +194,6 @@ fn cross_off_all(edit segment: Segment, known: Segment, depth: u32, block: Turns
 
   var cursor = 0
   while known.next(edit cursor) is some(prime) and prime <= depth {
-    invariant cursor >= 0 and keeps_primes(old segment, segment)
     invariant every n: u64 {
       if segment.has(n) and is_caught(n, depth) {
         catcher(n) > small and known.has_ahead(cursor, catcher(n))

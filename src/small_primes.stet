@@ -33,15 +33,10 @@ proof fn inverse_finds_quotient(n: u64, value: u64, inverse: u64) {
   if n % value == 0 {
     spec quotient = n / value
     prove n * inverse == quotient * wraps * word + quotient
-    division_is_unique(n * inverse, word, quotient * wraps, quotient)
-    quotient_bound(u64.max_value(), value, quotient)
   } else if n *% inverse <= u64.max_value() / value {
     spec quotient = n *% inverse
     spec carry = n * inverse / word
     prove quotient * value == (n * wraps - carry * value) * word + n
-    quotient_bound(u64.max_value(), value, quotient)
-    prove quotient * value == n
-    divisibility.multiple_is_divisible(value, quotient)
   }
 }
 
@@ -88,8 +83,6 @@ fn find_odd_primes() -> List<SmallPrime> {
 
   var found = List<SmallPrime>()
   for value in 3..limit by 2 {
-    invariant lists_odd_primes(found, value)
-
     proof table_decides(found, value)
     if found.any(prime => prime.divides(value)) { continue }
     inverse = montgomery.word_inverse(value)

@@ -46,13 +46,6 @@ proof fn landing_is_exact(first: Int, prime: Int, i: Int) {
   claim is_offset(if offset < 0 { offset + prime } else { offset }, first, prime, i)
 
   table_is_exact(prime, i)
-  spec turn = prime * spokes[i] / turn_size
-  prove 0 <= turn < prime by { cases i }
-  if offset < 0 {
-    division_is_unique(first + offset + prime, prime, first / prime + 1, turn)
-  } else {
-    division_is_unique(first + offset, prime, first / prime, turn)
-  }
 }
 
 proof fn table_is_exact(prime: Int, i: Int) {
@@ -63,22 +56,13 @@ proof fn table_is_exact(prime: Int, i: Int) {
   claim landings[within].masks[i] == masks[prime * spokes[i] % turn_size]
 
   spec product = within * spokes[i]
-  prove landings[within].turns[i] == product / turn_size by { cases i, within }
-  prove landings[within].masks[i] == masks[product % turn_size] by { cases i, within }
-  division_is_unique(
-    prime * spokes[i],
-    turn_size,
-    prime / turn_size * spokes[i] + product / turn_size,
-    product % turn_size,
-  )
+  prove landings[within].turns[i] == product / turn_size
+  prove landings[within].masks[i] == masks[product % turn_size]
 }
 
 proof fn mask_clears_one_bit(byte: u8, cleared: Int, within: Int) {
   require 0 <= cleared < turn_size, 0 <= within < turn_size
-  claim byte_has(byte & masks[cleared], within)
-      == (byte_has(byte, within) and within != cleared) by {
-    cases cleared, within
-  }
+  claim byte_has(byte & masks[cleared], within) == (byte_has(byte, within) and within != cleared)
 }
 
 // A number that has a bit is coprime to 30, and so is what the prime was multiplied by to make it.
@@ -87,14 +71,9 @@ proof fn multiplier_is_spoke(bytes: [u8], first: Int, prime: Int, n: u64) {
   claim spokes[spoke_of(n / prime % turn_size)] == n / prime % turn_size
 
   spec times = n / prime
-  spec within = times % turn_size
-  prove byte_has(0xff, n % turn_size)
-  full_byte_has_spokes(n)
   if times % 2 == 0 { divisibility.divides_multiples(2, times, prime) }
   if times % 3 == 0 { divisibility.divides_multiples(3, times, prime) }
   if times % 5 == 0 { divisibility.divides_multiples(5, times, prime) }
-  full_byte_has_spokes(u64(times))
-  byte_has_bit(0xff, within)
 }
 
 // Within a stride, a spoke has just one multiple.
@@ -103,25 +82,6 @@ proof fn multiple_lands(n: Int, turn: Int, prime: Int, spoke: Int) {
   require turn % prime == prime * spoke / turn_size
   claim (n / turn_size == turn and n % turn_size == prime * spoke % turn_size)
     == (n % prime == 0 and n / prime % turn_size == spoke and -prime < n / turn_size - turn < prime)
-
-  spec lap = turn / prime
-  if n / turn_size == turn and n % turn_size == prime * spoke % turn_size {
-    division_is_unique(n, prime, turn_size * lap + spoke, 0)
-  } else if n % prime == 0 and n / prime % turn_size == spoke {
-    spec other = n / prime / turn_size
-    prove n / prime == turn_size * other + spoke
-    prove n == turn_size * (prime * other) + prime * spoke
-    division_is_unique(n, turn_size, prime * other + turn % prime, prime * spoke % turn_size)
-    prove n / turn_size - turn == prime * (other - lap)
-    prove other != lap
-  }
-}
-
-proof fn nothing_is_crossed_off(turns: [u8], first: Int, prime: Int) {
-  require prime > 0
-  claim is_crossed_off(turns, turns, first, prime, 0, 0)
-
-  unfold is_crossed_off(turns, turns, first, prime, 0, 0)
 }
 
 proof fn next_spoke(
@@ -148,8 +108,6 @@ proof fn next_spoke(
 
   spec cleared = prime * spokes[i] % turn_size
   table_is_exact(prime, i)
-  divisibility.multiple_is_ignored(first + offset, at / prime, prime)
-  prove spoke_of(spokes[i]) == i by { cases i }
   prove every n: u64 {
     is_marked(after, first, n)
         == (is_marked(turns, first, n) and not is_done(n, first, prime, at, i + 1))
@@ -159,18 +117,6 @@ proof fn next_spoke(
     if place < turns.size { mask_clears_one_bit(turns[place], cleared, n % turn_size) }
     if is_marked(turns, first, n) and n % prime == 0 { multiplier_is_spoke(turns, first, prime, n) }
   }
-
-  unfold is_crossed_off(turns, before, first, prime, at, i)
-  unfold is_crossed_off(after, before, first, prime, at, i + 1)
-}
-
-proof fn next_stride(turns: [u8], before: [u8], first: Int, prime: Int, at: Int) {
-  require prime > 0, at >= 0, at % prime == 0, is_crossed_off(turns, before, first, prime, at, 8)
-  claim (at + prime) % prime == 0 and is_crossed_off(turns, before, first, prime, at + prime, 0)
-
-  divisibility.multiple_is_ignored(at, 1, prime)
-  unfold is_crossed_off(turns, before, first, prime, at, 8)
-  unfold is_crossed_off(turns, before, first, prime, at + prime, 0)
 }
 
 spec fn has_lost_multiples(turns: [u8], before: [u8], first: Int, prime: Int) -> Bool {
@@ -179,13 +125,6 @@ spec fn has_lost_multiples(turns: [u8], before: [u8], first: Int, prime: Int) ->
   every n: u64 {
     is_marked(turns, first, n) == (is_marked(before, first, n) and n % prime != 0)
   }
-}
-
-proof fn all_are_crossed_off(turns: [u8], before: [u8], first: Int, prime: Int, at: Int) {
-  require prime > 0, at >= turns.size, is_crossed_off(turns, before, first, prime, at, 0)
-  claim has_lost_multiples(turns, before, first, prime)
-
-  unfold is_crossed_off(turns, before, first, prime, at, 0)
 }
 
 proof fn Segment.only_part_changed(self, before: Segment, prime: Int, from: Int, to: Int) {
@@ -198,17 +137,5 @@ proof fn Segment.only_part_changed(self, before: Segment, prime: Int, from: Int,
 
   claim every n: u64 {
     @has(n) == (before.has(n) and not @is_hit(n, prime, from, to))
-  } by {
-    unfold @has(n)
-    unfold before.has(n)
-    if start <= n / turn_size - @first_turn < to {
-      part_has_same_marks(@bytes, @first_turn, start, to, n)
-      part_has_same_marks(before.bytes, @first_turn, start, to, n)
-    }
   }
-}
-
-proof fn part_has_same_marks(bytes: [u8], first_turn: Int, from: Int, to: Int, n: u64) {
-  require 0 <= from <= n / turn_size - first_turn < to <= bytes.size
-  claim is_marked(bytes[from..to], first_turn + from, n) == is_marked(bytes, first_turn, n)
 }

@@ -5,52 +5,36 @@ import ../definitions { is_true_prime }
 pub proof fn multiple_is_divisible(divisor: Int, times: Int) {
   require divisor > 0, times >= 0
   claim (divisor * times) % divisor == 0 and (divisor * times) / divisor == times
-
-  division_is_unique(divisor * times, divisor, times, 0)
 }
 
 pub proof fn divides_multiples(divisor: Int, n: Int, times: Int) {
   require divisor > 0, n >= 0, times >= 0, n % divisor == 0
   claim (n * times) % divisor == 0
-
-  multiple_is_divisible(divisor, n / divisor * times)
 }
 
 pub proof fn divides_in_turn(a: Int, b: Int, c: Int) {
   require a > 0, b > 0, c >= 0, b % a == 0, c % b == 0
   claim c % a == 0
-
-  divides_multiples(a, b, c / b)
 }
 
 pub proof fn cofactor_divides(divisor: Int, n: Int) {
   require divisor > 0, n > 0, n % divisor == 0
   claim 1 <= n / divisor <= n and divisor * (n / divisor) == n and n % (n / divisor) == 0
-
-  prove n / divisor >= 1
-
-  multiple_is_divisible(n / divisor, divisor)
 }
 
 pub proof fn multiple_is_ignored(a: Int, times: Int, n: Int) {
   require a >= 0, n > 0, a + times * n >= 0
   claim (a + times * n) % n == a % n
-
-  division_is_unique(a + times * n, n, a / n + times, a % n)
 }
 
 pub proof fn remainder_of_sum(a: Int, b: Int, n: Int) {
   require a >= 0, b >= 0, n > 0
   claim (a % n + b % n) % n == (a + b) % n
-
-  multiple_is_ignored(a % n + b % n, a / n + b / n, n)
 }
 
 pub proof fn remainder_of_product(a: Int, b: Int, n: Int) {
   require a >= 0, b >= 0, n > 0
   claim (a % n * b) % n == (a * b) % n
-
-  multiple_is_ignored(a % n * b, a / n * b, n)
 }
 
 // Euclid's lemma.
@@ -60,14 +44,10 @@ pub proof fn prime_divides_a_factor(prime: Int, a: Int, b: Int) {
   decreases a
 
   if a >= prime {
-    remainder_of_product(a, b, prime)
     prime_divides_a_factor(prime, a % prime, b)
   } else if a > 1 {
-    prove prime % a != 0
-    spec times = b - prime / a * (a * b / prime)
-    prove a * b == a * b / prime * prime
-    prove prime % a * b == times * prime
-    multiple_is_ignored(0, times, prime)
+    // The prime's remainder by a is smaller than a, isn't 0, and also takes b to a multiple.
+    prove prime % a != 0 and prime % a * b == (b - prime / a * (a * b / prime)) * prime
     prime_divides_a_factor(prime, prime % a, b)
   }
 }
@@ -99,17 +79,7 @@ pub proof fn least_factor_is_small_prime(n: Int) {
   claim is_true_prime(least)
   claim is_true_prime(n) or least * least <= n
 
-  prove least == least_divisor(n, 2) by { unfold least_factor(n) }
-  prove every divisor in 2..least { least % divisor != 0 } by {
-    if least % divisor == 0 { divides_in_turn(divisor, least, n) }
-  }
-
-  if least < n {
-    cofactor_divides(least, n)
-    prove n / least >= 2
-    prove n / least >= least
-    product_grows(least, least, least, n / least)
-  }
+  if least < n { cofactor_divides(least, n) }
 }
 
 // Trial division has ruled out every prime below `end`.
@@ -124,26 +94,16 @@ pub proof fn survivor_is_prime(n: Int, end: Int) {
   claim if n < end * end { is_true_prime(n) }
 
   least_factor_is_small_prime(n)
-  product_grows(end, end, least_factor(n), least_factor(n))
 }
 
 pub proof fn divisor_survives(divisor: Int, n: Int, end: Int) {
   require divisor > 0, n > 0, n % divisor == 0, has_no_factor_below(n, end)
   claim has_no_factor_below(divisor, end)
-
-  prove every prime in 2..end {
-    if divisor % prime == 0 { n % prime == 0 }
-  } by {
-    divides_in_turn(prime, divisor, n)
-  }
 }
 
 pub proof fn factor_cancels(divisor: Int, n: Int, factor: Int) {
   require divisor > 0, n > 0, factor > 0
   claim ((n * factor) % (divisor * factor) == 0) == (n % divisor == 0)
-
-  product_grows(n % divisor + 1, factor, divisor, factor)
-  division_is_unique(n * factor, divisor * factor, n / divisor, n % divisor * factor)
 }
 
 // The divisors that a prime adds to n's are all multiples of it.
@@ -158,9 +118,7 @@ pub proof fn new_divisor_has_prime(divisor: Int, n: Int, prime: Int) {
   if times % prime == 0 {
     prove n * prime == divisor * (times / prime) * prime
     prove n == divisor * (times / prime)
-    multiple_is_divisible(divisor, times / prime)
   }
 
   cofactor_divides(prime, divisor)
-  factor_cancels(divisor / prime, n, prime)
 }

@@ -44,12 +44,7 @@ proof fn repeat_divides_product(factors: [u64], i: Int) {
   require are_sorted_primes(factors), 0 <= i < factors.size
   claim (product(factors[..i]) % factors[i] == 0) == (i > 0 and factors[i] == factors[i - 1])
 
-  if i > 0 and factors[i] == factors[i - 1] {
-    products.prefix_grows(factors, i - 1)
-    divisibility.multiple_is_divisible(factors[i], product(factors[..i - 1]))
-  } else {
-    larger_prime_is_absent(factors[..i], factors[i])
-  }
+  if i == 0 or factors[i] != factors[i - 1] { larger_prime_is_absent(factors[..i], factors[i]) }
 }
 
 // Multiplying a divisor gives a new one exactly when it comes from `start` on.
@@ -60,14 +55,9 @@ proof fn multiple_is_new(factors: [u64], i: Int, earlier: [u64], newest: Int, at
   spec start = if i > 0 and factors[i] == factors[i - 1] { newest } else { 0 }
   claim (product(factors[..i]) % (earlier[at] * factors[i]) != 0) == (at >= start)
 
-  unfold is_stage(factors, i, earlier, newest)
   repeat_divides_product(factors, i)
   if i > 0 and factors[i] == factors[i - 1] {
-    products.prefix_grows(factors, i - 1)
     divisibility.factor_cancels(earlier[at], product(factors[..i - 1]), factors[i])
-  } else if product(factors[..i]) % (earlier[at] * factors[i]) == 0 {
-    divisibility.multiple_is_divisible(factors[i], earlier[at])
-    divisibility.divides_in_turn(factors[i], earlier[at] * factors[i], product(factors[..i]))
   }
 }
 
@@ -88,8 +78,6 @@ proof fn next_stage(factors: [u64], i: Int, earlier: [u64], newest: Int, found: 
 
   claim is_stage(factors, i + 1, found, earlier.size)
 
-  products.prefix_grows(factors, i)
-  prove has_divisors_once(earlier, before) by { unfold is_stage(factors, i, earlier, newest) }
   prove every at in earlier.size..found.size { found[at] > 0 and before % found[at] != 0 } by {
     multiple_is_new(factors, i, earlier, newest, at - earlier.size + start)
   }
@@ -99,20 +87,9 @@ proof fn next_stage(factors: [u64], i: Int, earlier: [u64], newest: Int, found: 
   } by {
     if before % divisor != 0 {
       divisibility.new_divisor_has_prime(divisor, before, prime)
-      divisibility.cofactor_divides(prime, divisor)
       divisor_is_listed(earlier, before, u64(divisor / prime))
       spec at = earlier.find(divisor / prime) else never
-      prove earlier[at] * prime == divisor
       multiple_is_new(factors, i, earlier, newest, at)
-      prove found[earlier.size + at - start] == divisor
-    } else {
-      divisor_is_listed(earlier, before, divisor)
     }
   }
-
-  prove every b in 0..found.size {
-    every a in 0..b { found[a] != found[b] }
-  }
-
-  unfold is_stage(factors, i + 1, found, earlier.size)
 }

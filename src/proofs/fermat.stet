@@ -7,13 +7,8 @@ pub proof fn primes_pass(n: Int) {
   require is_true_prime(n)
   claim is_probable_prime(n)
 
-  unfold is_probable_prime(n)
   if n > 37 {
-    prove n % 2 != 0
     prove every base in 2..38 { passes_base(n, base) } by { prime_passes_base(n, base) }
-  } else {
-    prove every divisor in 2..6 { divisor >= n or n % divisor != 0 }
-    prove definitions.bases.has(n) by { cases n }
   }
 }
 
@@ -21,7 +16,6 @@ proof fn prime_passes_base(prime: Int, base: Int) {
   require is_true_prime(prime), 0 < base < prime
   claim passes_base(prime, base)
 
-  unfold passes_base(prime, base)
   little_theorem(prime, base)
   roots_lead_to_one(prime, base, odd_part(prime - 1), twos_in(prime - 1))
 }
@@ -36,7 +30,6 @@ proof fn roots_lead_to_one(prime: Int, base: Int, odd: Int, twos: Int) {
 
   if twos > 0 {
     spec half = odd * Int(2).power(twos - 1)
-    prove odd * Int(2).power(twos) == half + half
     power_of_sum(base, half, half)
     square_root_of_one(prime, base.power(half))
     if base.power(half) % prime == 1 { roots_lead_to_one(prime, base, odd, twos - 1) }
@@ -47,13 +40,8 @@ proof fn square_root_of_one(prime: Int, root: Int) {
   require is_true_prime(prime), root > 0, (root * root) % prime == 1
   claim root % prime == 1 or root % prime == prime - 1
 
-  division_is_unique((root - 1) * (root + 1), prime, root * root / prime, 0)
+  // The square, less 1, is a multiple of the prime, and has these two factors.
   divisibility.prime_divides_a_factor(prime, root - 1, root + 1)
-  if (root - 1) % prime == 0 {
-    division_is_unique(root, prime, (root - 1) / prime, 1)
-  } else {
-    division_is_unique(root, prime, (root + 1) / prime - 1, prime - 1)
-  }
 }
 
 proof fn little_theorem(prime: Int, base: Int) {
@@ -62,10 +50,7 @@ proof fn little_theorem(prime: Int, base: Int) {
 
   power_is_base(prime, base)
   spec rest = base.power(prime - 1) - 1
-  prove base * rest == base.power(prime) - base
-  division_is_unique(base * rest, prime, base.power(prime) / prime, 0)
   divisibility.prime_divides_a_factor(prime, base, rest)
-  division_is_unique(rest + 1, prime, rest / prime, 1)
 }
 
 // Expanding (a + 1)^p gives a^p + 1 and multiples of p.
@@ -79,8 +64,6 @@ proof fn power_is_base(prime: Int, base: Int) {
     power_is_base(prime, a)
     binomial_theorem(prime, a)
     middle_terms_vanish(prime, a, prime)
-    prove base.power(prime) == expansion(prime, a, prime) + a.power(prime)
-    divisibility.remainder_of_sum(expansion(prime, a, prime), a.power(prime), prime)
   }
 }
 
@@ -111,11 +94,7 @@ proof fn expansion_grows(n: Int, a: Int, terms: Int) {
   claim expansion(n, a, terms) == expansion(n - 1, a, terms) + a * expansion(n - 1, a, terms - 1)
   decreases terms
 
-  if terms > 1 {
-    expansion_grows(n, a, terms - 1)
-    prove a.power(terms - 1) == a * a.power(terms - 2)
-    prove choose(n, terms - 1) == choose(n - 1, terms - 2) + choose(n - 1, terms - 1)
-  }
+  if terms > 1 { expansion_grows(n, a, terms - 1) }
 }
 
 proof fn binomial_theorem(n: Int, a: Int) {
@@ -126,7 +105,6 @@ proof fn binomial_theorem(n: Int, a: Int) {
   if n > 0 {
     binomial_theorem(n - 1, a)
     expansion_grows(n, a, n + 1)
-    prove expansion(n - 1, a, n + 1) == expansion(n - 1, a, n)
   }
 }
 
@@ -138,8 +116,6 @@ proof fn choose_absorbs(n: Int, k: Int) {
   if n > 1 {
     choose_absorbs(n - 1, k)
     choose_absorbs(n - 1, k - 1)
-    prove choose(n, k) == choose(n - 1, k - 1) + choose(n - 1, k)
-    prove choose(n - 1, k - 1) == choose(n - 2, k - 2) + choose(n - 2, k - 1)
   }
 }
 
@@ -152,11 +128,8 @@ proof fn middle_terms_vanish(prime: Int, a: Int, terms: Int) {
     spec k = terms - 1
     middle_terms_vanish(prime, a, k)
     choose_absorbs(prime, k)
-    divisibility.multiple_is_divisible(prime, choose(prime - 1, k - 1))
     divisibility.prime_divides_a_factor(prime, k, choose(prime, k))
     divisibility.divides_multiples(prime, choose(prime, k), a.power(k))
     divisibility.remainder_of_sum(expansion(prime, a, k), choose(prime, k) * a.power(k), prime)
-  } else {
-    prove expansion(prime, a, 1) == 1
   }
 }

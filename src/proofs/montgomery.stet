@@ -40,22 +40,12 @@ proof fn reduction_is_exact(a: u64, b: u64, n: u64, inverse: u64) {
 proof fn Modulus.word_cancels(self, a: Int, b: Int) {
   require a >= 0, b >= 0, (a * (1 << 64)) % @n == (b * (1 << 64)) % @n
   claim a % @n == b % @n
-
-  spec word = 1 << 64
-  spec wraps = @n * @inverse / word
-  spec gap = a * word / @n - b * word / @n
-  prove @n * @inverse == wraps * word + 1
-  prove (a - b) * word == gap * @n
-  prove a == b + ((a - b) * @inverse - wraps * gap) * @n
-  divisibility.multiple_is_ignored(b, (a - b) * @inverse - wraps * gap, @n)
 }
 
 pub proof fn Modulus.forms_compare(self, x: Int, y: Int) {
   require x >= 0, y >= 0
   claim (@form(x) == @form(y)) == (x % @n == y % @n)
 
-  unfold @form(x)
-  unfold @form(y)
   divisibility.remainder_of_product(x, 1 << 64, @n)
   divisibility.remainder_of_product(y, 1 << 64, @n)
   if @form(x) == @form(y) { @word_cancels(x, y) }
@@ -65,9 +55,6 @@ pub proof fn Modulus.forms_add(self, x: Int, y: Int) {
   require x >= 0, y >= 0
   claim (@form(x) + @form(y)) % @n == @form(x + y)
 
-  unfold @form(x)
-  unfold @form(y)
-  unfold @form(x + y)
   divisibility.remainder_of_sum(x * (1 << 64), y * (1 << 64), @n)
 }
 
@@ -77,23 +64,14 @@ pub proof fn Modulus.forms_multiply(self, x: Int, y: Int) {
 
   spec word = 1 << 64
   spec product = @multiply(@form(x), @form(y))
-  unfold @form(x)
-  unfold @form(y)
-  unfold @form(x * y)
   divisibility.remainder_of_product(x * word, @form(y), @n)
   divisibility.remainder_of_product(y * word, x * word, @n)
-  prove (product * word) % @n == (x * y * word * word) % @n
   @word_cancels(product, x * y * word)
 }
 
 pub proof fn Modulus.forms_of_units(self) {
   claim @one == @form(1) and @subtract(0, @one) == @form(@n - 1)
 
-  prove @one == @form(1) by { unfold @form(1) }
-  prove @form(0) == 0 by { unfold @form(0) }
-
   @forms_compare(0, 1)
-  @forms_compare(0, @n)
   @forms_add(@n - 1, 1)
-  prove @form(@n - 1) + @one == @n
 }

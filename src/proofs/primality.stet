@@ -2,12 +2,6 @@
 
 part of primality
 
-proof fn easy_cases(n: u64) {
-  claim if n < 2 or n % 2 == 0 { is_probable_prime(n) == (n == 2) }
-
-  unfold is_probable_prime(n)
-}
-
 proof fn first_primes_are_bases(i: Int) {
   require 0 <= i < odd_bases.size
   claim small_primes.odd_primes[i].value == odd_bases[i]
@@ -18,7 +12,6 @@ proof fn multiple_of_base(n: u64, base: u64) {
   require n > 1, odd_bases.has(base)
   claim if n % base == 0 { is_probable_prime(n) == (n == base) }
 
-  unfold is_probable_prime(n)
   if n % base == 0 and n > 37 {
     unfold passes_base(n, base)
     power_is_no_unit(n, base, odd_part(n - 1))
@@ -27,8 +20,6 @@ proof fn multiple_of_base(n: u64, base: u64) {
     } by {
       power_is_no_unit(n, base, odd_part(n - 1) * Int(2).power(r))
     }
-
-    prove definitions.bases.has(base) and not passes_base(n, base)
   }
 }
 
@@ -37,10 +28,7 @@ proof fn power_is_no_unit(n: Int, base: Int, exponent: Int) {
   claim base.power(exponent) % n != 1 and base.power(exponent) % n != n - 1
 
   spec times = base.power(exponent - 1) - base.power(exponent) / n * (n / base)
-  prove n == n / base * base
   prove base.power(exponent) % n == times * base
-  divisibility.multiple_is_ignored(0, times, base)
-  division_is_unique(n - 1, base, n / base - 1, base - 1)
 }
 
 proof fn small_survivor_passes(n: u64) {
@@ -52,13 +40,8 @@ proof fn small_survivor_passes(n: u64) {
   divisibility.least_factor_is_small_prime(n)
   if least < 41 {
     fermat.primes_pass(least)
-    prove least <= 37 by { prove least % 2 != 0 and least % 3 != 0 }
-    prove definitions.bases.has(least) by { unfold is_probable_prime(least) }
-    prove false by { cases least }
+    prove definitions.bases.has(least)
   }
-
-  product_grows(41, 41, least, least)
-  if n < 41 * 41 { fermat.primes_pass(n) }
 }
 
 proof fn twos_are_unique(n: Int, odd: Int, twos: Int) {
@@ -66,11 +49,7 @@ proof fn twos_are_unique(n: Int, odd: Int, twos: Int) {
   claim odd_part(n) == odd and twos_in(n) == twos
   decreases twos
 
-  if twos > 0 {
-    shift_of_sum(1, twos - 1)
-    prove n == 2 * (odd * (1 << (twos - 1)))
-    twos_are_unique(n / 2, odd, twos - 1)
-  }
+  if twos > 0 { twos_are_unique(n / 2, odd, twos - 1) }
 }
 
 // The base to the power of the exponent's bits from `bit` up.
@@ -108,7 +87,6 @@ proof fn doubling(modulus: Modulus, exponent: u64, bit: Int) {
   claim modulus.add(square, square) == modulus.multiply(square, modulus.form(2))
 
   spec plain = Int(2).power(if bit == 63 { 0 } else { exponent >> (bit + 1) })
-  modulus.forms_multiply(plain, plain)
   modulus.forms_multiply(plain * plain, 2)
   modulus.forms_add(plain * plain, plain * plain)
 }
@@ -139,7 +117,6 @@ proof fn squaring_doubles_exponent(modulus: Modulus, base: Int, odd: Int, r: Int
   if r > 0 {
     spec half = odd * Int(2).power(r - 1)
     squaring_doubles_exponent(modulus, base, odd, r - 1)
-    prove odd * Int(2).power(r) == half + half
     power_of_sum(base, half, half)
     modulus.forms_multiply(base.power(half), base.power(half))
   }
@@ -155,7 +132,6 @@ proof fn verdict_on_forms(modulus: Modulus, base: Int) {
   claim passes_base(n, base)
     == (power == modulus.one or meets_minus_one(modulus, power, twos_in(n - 1)))
 
-  unfold passes_base(n, base)
   modulus.forms_of_units()
   modulus.forms_compare(base.power(odd), 1)
   prove every r in 0..twos_in(n - 1) {

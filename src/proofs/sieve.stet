@@ -52,9 +52,6 @@ proof fn hits_composites(segment: Segment, prime: u64, from: Int, to: Int) {
   require prime >= 7
   claim every n: u64 {
     if segment.is_hit(n, prime, from, to) { not is_true_prime(n) }
-  } by {
-    product_grows(7, prime, prime, prime)
-    if n % prime == 0 and n > 0 { prove n > prime }
   }
 
   claim every n: u64 {
@@ -62,7 +59,6 @@ proof fn hits_composites(segment: Segment, prime: u64, from: Int, to: Int) {
       segment.is_hit(n, prime, from, to)
     }
   } by {
-    unfold catcher(n)
     divisibility.least_factor_is_small_prime(n)
   }
 }
@@ -73,23 +69,7 @@ proof fn survivor_is_prime(n: u64, depth: Int) {
   claim is_true_prime(n)
 
   spec least = divisibility.least_factor(n)
-  unfold catcher(n)
   divisibility.least_factor_is_small_prime(n)
-  prove least >= 7 by {
-    if least < 7 { cases least }
-  }
 
   product_grows(depth + 1, depth + 1, least, least)
-}
-
-proof fn primes_have_bits() {
-  claim every n: u64 {
-    if n >= 7 and is_true_prime(n) { n % 2 != 0 and n % 3 != 0 and n % 5 != 0 }
-  }
-}
-
-proof fn below_seven(n: u64) {
-  require n < 7
-  claim is_true_prime(n) == (n is 2 | 3 | 5) by { cases n }
-  claim if n is 2 | 3 | 5 { is_probable_prime(n) } by { unfold is_probable_prime(n) }
 }
