@@ -79,6 +79,7 @@ pub fn at_most(n: u64) -> u64? {
 // above high. They're found as they're asked for, in a few megabytes whatever the range, so loop
 // over them with `for`, or call `list()` or `count()`.
 pub fn between(low: u64, high: u64) -> Primes {
+  // proved.stet puts these together with the claims on `next`, for a whole loop.
   claim result.byte_limit() <= 4_000_000
   claim every n: u64 { result.awaits(n) == (low <= n <= high) }
 

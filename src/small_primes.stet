@@ -1,6 +1,8 @@
 // The odd primes below 1024, each prepared so that one multiplication tests whether it divides a
 // number.
 
+part proofs/small_primes
+
 import ./definitions { is_true_prime }
 import ./montgomery
 import ./proofs/divisibility
@@ -23,23 +25,6 @@ pub fn SmallPrime.divides(self, n: u64) -> Bool {
   n *% @inverse <= @max_quotient
 }
 
-proof fn inverse_finds_quotient(n: u64, value: u64, inverse: u64) {
-  require value > 0, value *% inverse == 1
-  claim (n *% inverse <= u64.max_value() / value) == (n % value == 0)
-
-  spec word = 1 << 64
-  spec wraps = value * inverse / word
-  prove value * inverse == wraps * word + 1
-  if n % value == 0 {
-    spec quotient = n / value
-    prove n * inverse == quotient * wraps * word + quotient
-  } else if n *% inverse <= u64.max_value() / value {
-    spec quotient = n *% inverse
-    spec carry = n * inverse / word
-    prove quotient * value == (n * wraps - carry * value) * word + n
-  }
-}
-
 // Where trial division has got to, once it has tried the table's first few primes.
 pub spec fn tried_up_to(count: Int) -> Int {
   if 0 <= count < odd_primes.size { odd_primes[count].value } else { limit }
@@ -51,31 +36,6 @@ pub proof fn none_is_skipped(i: Int) {
   claim every n in odd_primes[i].value + 1..tried_up_to(i + 1) { not is_true_prime(n) }
 
   table_is_exact()
-}
-
-proof fn table_is_exact() { claim lists_odd_primes(odd_primes, limit) }
-
-// The table has the odd primes below `end`, in ascending order, and nothing else.
-spec fn lists_odd_primes(table: [SmallPrime], end: Int) -> Bool {
-  (every prime in table { prime.value < end and is_true_prime(prime.value) })
-    and (every j in 0..table.size {
-      every i in 0..j { table[i].value < table[j].value }
-    })
-    and every n in 3..end {
-      if is_true_prime(n) {
-        any prime in table { prime.value == n }
-      }
-    }
-}
-
-proof fn table_decides(table: [SmallPrime], n: Int) {
-  require n >= 3, n % 2 == 1, lists_odd_primes(table, n)
-  claim is_true_prime(n) == every prime in table { n % prime.value != 0 }
-  claim not is_true_prime(n + 1)
-
-  prove (n + 1) % 2 == 0
-
-  divisibility.least_factor_is_small_prime(n)
 }
 
 fn find_odd_primes() -> List<SmallPrime> {
