@@ -47,3 +47,14 @@ test "every power of a prime is taken apart" {
     exponent += 1
   }
 }
+
+// Trial division would give the same answers, so only the time shows that `factors` uses rho. Rho
+// takes a fraction of a second over these, and trial division would take minutes.
+test "products of two 32-bit primes are factored in good time" {
+  set_time_limit(20s)
+  large = primes.between((1 << 32) - 500, 1 << 32).list()
+  expect large.size >= 15
+  for i, q in large {
+    for p in large[..i] { expect primes.factors(p * q) == [p, q] }
+  }
+}
