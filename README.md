@@ -48,24 +48,40 @@ These times are from bench/main.stet, on one core of a Xeon server.
 | The last 10^8 numbers below 2^64 | 7.6 s |
 
 ## What's proved
-For every input:
+One fact is taken from the literature: no composite below 2^64 passes Miller-Rabin for the first
+twelve primes (Sorenson and Webster, 2017). A claim that needs it has it as a condition, named
+`twelve_bases_suffice`. src/definitions.stet has that, and what the claims mean by a prime.
+
+For every input, without that fact:
 - Nothing overflows, divides by zero or reads out of range, and every call ends, as does each step
-  of a range. The modular multiplication behind Miller-Rabin and rho is exact.
-- The numbers that `factors` returns multiply back to n, are in ascending order, and are at least 2.
-- Zero is refused by `factors`, `prime_powers`, `divisors` and `totient`, and nothing else is.
+  of a range.
+- `is_prime` gives exactly the verdict of Miller-Rabin with all twelve bases, and accepts every
+  prime.
 - `at_least` and `at_most` return the nearest number that `is_prime` accepts, and none only if
   there isn't one.
+- The numbers that `factors` returns multiply back to n, are in ascending order, and are each
+  accepted by `is_prime`. `prime_powers` has the same ones, each once and in order, with its count.
+- Zero is refused by `factors`, `prime_powers`, `divisors` and `totient`, and nothing else is.
 - Each number that `divisors` returns divides n, and they're sorted. A totient is from 1 to n.
+- A range gives every prime in it, once and in ascending order. All that it gives is in the range
+  and is accepted by `is_prime`, and once it has ended it stays ended. This is proved of `next` and
+  of a `for` loop, and `list()` and `count()` are std's.
+- Between calls, a range's two bitmaps hold no more than 4 MB, however high or wide it is.
+
+For every input, given that fact:
+- `is_prime` agrees with trial division. So the nearest primes and all factors are prime, and a
+  range gives nothing but its primes.
+- `divisors` has every divisor, once each.
+- `totient` is the count of the numbers from 1 to n that share no factor with n.
 
 ## What's only tested
-- **That `is_prime` is right.** Twelve bases are enough by Sorenson and Webster's published result.
-  The code is compared with trial division, and tried on strong pseudoprimes, Carmichael numbers and
-  the primes just below 2^64.
-- **That each factor is prime,** and that `prime_powers` groups the factors correctly.
-- **That a range has exactly its primes, in order.** It's compared with trial division on low
-  numbers, with `is_prime` up to 2^64 - 1, and with the published count below 10^9. Its memory
-  limits are tested with smaller settings.
-- **That no divisor is missing or repeated, and the totient's value.** Both are compared with
-  counting, and with Gauss's identity on 64-bit numbers.
-- **That rho is quick.** If all of its retries failed, trial division would finish the job. No
-  input is known to need that.
+- **That twelve bases are enough.** `is_prime` is compared with trial division, and tried on strong
+  pseudoprimes, Carmichael numbers and the primes just below 2^64. That can't stand in for the
+  published search.
+- **The rest of a range's memory,** such as the spare room in its lists. At the real settings, tests
+  count under 5 MB allocated for the primes up to 500,000,000, and for the largest segment with the
+  deepest table.
+- **That rho is quick.** Its walks only propose a divisor, which is checked on every call. If all of
+  its retries failed, trial division would finish the job. No input is known to need that.
+- **That a range is cheap to start.** Tests take a few primes from ranges that are too wide to
+  finish. The times above are only measured.
