@@ -16,3 +16,10 @@ stet add "$package" local/primes
   sed -n '/^```stet$/,/^```$/p' "$package/README.md" | grep -v '^```'
 } > src/main.stet
 stet prove --thorough
+
+# So is any other use. A guard that only the package's claims rule out passes here, but may be held
+# against a caller, depending on what else it proves. So the package has to keep none.
+cd "$package"
+stet check primes.stet -v > "$project/guards.txt" 2>&1
+cat "$project/guards.txt"
+grep -q '^Guards  *[0-9]* proved, 0 remain$' "$project/guards.txt"
