@@ -49,7 +49,7 @@ pub fn divisors(factors: [u64]) -> List<u64> {
       invariant extends_by_multiples(found, earlier, start, at, prime)
       invariant every divisor in found { divisor > 0 and (before * prime) % divisor == 0 }
 
-      found.push(found[at] * prime)
+      found.push(exact_product(found[at], prime))
     }
 
     proof if are_sorted_primes(factors) { next_stage(factors, i, earlier, earlier_newest, found) }
@@ -80,10 +80,20 @@ pub fn totient(factors: [u64]) -> u64 {
     }
 
     proof products.prefix_grows(factors, i)
-    count *= if is_repeat(factors, i) { prime } else { prime - 1 }
+    prove prime -% 1 == prime - 1  // A plain `-` would keep a guard.
+    count = exact_product(count, if is_repeat(factors, i) { prime } else { prime -% 1 })
   }
 
   count
+}
+
+// Each caller proves that this doesn't wrap. A plain `*` would keep a guard that only the claims
+// rule out, and a program under `must not panic` can be refused for that.
+fn exact_product(a: u64, b: u64) -> u64 {
+  proved require a * b <= u64.max_value()
+  claim result == a * b
+
+  a *% b
 }
 
 fn is_repeat(factors: [u64], i: Int) -> Bool {

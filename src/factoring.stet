@@ -35,7 +35,8 @@ pub fn factors(n: u64) -> List<u64> {
 }
 
 fn divide_out(prime: u64, edit rest: u64, edit found: List<u64>) {
-  proved require is_true_prime(prime) and rest > 0
+  require prime >= 2 and rest > 0
+  proved require is_true_prime(prime)
   proved require every factor in found { factor >= 2 and is_probable_prime(factor) }
   claim product(found) * rest == product(old found) * old rest
   claim every factor in found { factor >= 2 and is_probable_prime(factor) }
@@ -57,7 +58,8 @@ spec fn is_past_small_primes(n: Int) -> Bool {
 }
 
 fn split_into_primes(n: u64, edit found: List<u64>) {
-  proved require n > 1 and n % 2 == 1 and is_past_small_primes(n)
+  require n > 1 and n % 2 == 1
+  proved require is_past_small_primes(n)
   proved require every factor in found { factor >= 2 and is_probable_prime(factor) }
   claim product(found) == product(old found) * n
   claim every factor in found { factor >= 2 and is_probable_prime(factor) }

@@ -66,7 +66,7 @@ pub inline fn Modulus.add(self, a: u64, b: u64) -> u64 {
   claim result < @n
   claim result == (a + b) % @n
 
-  @subtract(a, @n - b)
+  @subtract(a, @n -% b)  // This can't wrap, and `-` would keep a guard.
 }
 
 pub inline fn Modulus.subtract(self, a: u64, b: u64) -> u64 {

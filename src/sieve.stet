@@ -42,8 +42,8 @@ pub type Primes {
   // The primes from 7 up, which segments are sieved by.
   known: Segment = Segment(),
   tuning: Tuning = Tuning {},
-}
-  claim @known.low >= 7 and @cursor >= 0
+} where known.low >= 7
+  claim @cursor >= 0
   claim @segment.turn_count() <= @tuning.max_segment and is_within_depth(@known, @tuning.max_depth)
   claim has_primes_to(@known, @known.high)
   claim every n: u64 {
@@ -143,9 +143,11 @@ fn Primes.sieve_segment(edit self, low: u64) {
 }
 
 fn find_primes_to(edit known: Segment, depth: u32, max_depth: u32) {
-  proved require known.low >= 7 and has_primes_to(known, known.high)
+  require known.low >= 7
+  proved require has_primes_to(known, known.high)
   proved require depth <= max_depth and is_within_depth(known, max_depth)
-  claim known.low >= 7 and has_primes_to(known, max(depth, known.high))
+  claim known.low >= 7
+  claim has_primes_to(known, max(depth, known.high))
   claim is_within_depth(known, max_depth)
 
   if depth < 7 or depth <= known.high { return }
@@ -163,7 +165,8 @@ fn find_primes_to(edit known: Segment, depth: u32, max_depth: u32) {
 
 // Crosses off the multiples of the known primes that are no more than `depth`.
 fn cross_off_all(edit segment: Segment, known: Segment, depth: u32, block: Turns) {
-  proved require known.low >= 7 and has_primes_to(known, depth)
+  require known.low >= 7
+  proved require has_primes_to(known, depth)
   claim keeps_primes(old segment, segment)
   claim every n: u64 {
     if segment.has(n) { not is_caught(n, depth) }
