@@ -53,8 +53,8 @@ twelve primes (Sorenson and Webster, 2017). A claim that needs it has it as a co
 `twelve_bases_suffice`. src/definitions.stet has that, and what the claims mean by a prime.
 
 For every input, without that fact:
-- Nothing overflows, divides by zero or reads out of range, and every call ends, as does each step
-  of a range.
+- Nothing overflows, divides by zero or reads out of range, and every call ends, as does a `for`
+  loop over a whole range.
 - `is_prime` gives exactly the verdict of Miller-Rabin with all twelve bases, and accepts every
   prime.
 - `at_least` and `at_most` return the nearest number that `is_prime` accepts, and none only if

@@ -5,6 +5,7 @@ import ./src/definitions { is_true_prime, twelve_bases_suffice }
 
 // What a `for` over a whole range sees.
 pub fn loop_over(low: u64, high: u64) -> List<u64> {
+  claim terminates
   claim every n in result { low <= n <= high and primes.is_prime(n) }
   claim every i in 1..result.size { result[i - 1] < result[i] }
   claim every n: u64 {
@@ -26,6 +27,8 @@ pub fn loop_over(low: u64, high: u64) -> List<u64> {
     invariant every n: u64 {
       if low <= n <= high and is_true_prime(n) { seen.has(n) or _rest.awaits(n) }
     }
+
+    decreases _rest.steps_left()
 
     seen.push(prime)
   }

@@ -61,6 +61,7 @@ fn split_into_primes(n: u64, edit found: List<u64>) {
   require n > 1 and n % 2 == 1
   proved require is_past_small_primes(n)
   proved require every factor in found { factor >= 2 and is_probable_prime(factor) }
+  claim terminates
   claim product(found) == product(old found) * n
   claim every factor in found { factor >= 2 and is_probable_prime(factor) }
 

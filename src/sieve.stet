@@ -58,6 +58,15 @@ pub spec fn Primes.awaits(self, n: u64) -> Bool {
   @segment.has_ahead(@cursor, n) or (@low is some(start) and start <= n <= @high)
 }
 
+// A bound on how many more primes it can give. Each number that hasn't been sieved counts for more
+// than all of a segment's bits, so starting a segment lowers it too.
+pub spec fn Primes.steps_left(self) -> Int {
+  claim result >= 0
+
+  unsieved = if @low is some(start) { u64.max_value() - start + 1 } else { 0 }
+  unsieved * (1 << 36) + max(8 * @segment.bytes_held() - @cursor, 0)
+}
+
 // The size of its two bitmaps. It leaves out any spare room in their lists.
 pub spec fn Primes.bytes_held(self) -> Int { @segment.bytes_held() + @known.bytes_held() }
 
@@ -79,6 +88,9 @@ pub Primes is Iterator {
     claim terminates
     claim @byte_limit() == (old self).byte_limit()
 
+    // A loop over it ends.
+    claim result is none or 0 <= @steps_left() < (old self).steps_left()
+
     // What it returns is from the range, and is accepted by `is_prime`.
     claim if result is some(prime) { (old self).awaits(prime) and is_probable_prime(prime) }
 
@@ -94,6 +106,7 @@ pub Primes is Iterator {
 
     loop {
       invariant only_drops_composites(old self, self)
+      invariant @steps_left() <= (old self).steps_left()
       decreases if @low is some(start) { u64.max_value() - start + 1 } else { 0 }
 
       while @segment.next(edit @cursor) is some(candidate) {
