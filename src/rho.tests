@@ -35,3 +35,24 @@ test "when an attempt fails, another soon succeeds" {
 
   expect 0 < retried < 200
 }
+
+// About one such product in 100,000 needs a retry. Without one, trial division would give the same
+// answers, but would take a minute or more over these.
+test "large numbers that the first walks miss are still split in good time" {
+  set_time_limit(5s)
+  missed: List<u64> = [
+    4_294_940_869 * 4_294_958_027,
+    4_294_941_191 * 4_294_952_371,
+    4_294_949_059 * 4_294_951_819,
+    4_294_952_839 * 4_294_959_013,
+    4_294_955_557 * 4_294_964_029,
+    4_294_957_553 * 4_294_963_111,
+    4_294_960_141 * 4_294_965_601,
+    4_294_965_229 * 4_294_966_087,
+  ]
+
+  for n in missed {
+    expect try_walks(Modulus(n), 0) is none
+    expect splits(n, find_divisor(n))
+  }
+}
