@@ -83,5 +83,5 @@ For every input, given that fact:
   deepest table.
 - **That rho is quick.** Its walks only propose a divisor, which is checked on every call. If all of
   its retries failed, trial division would finish the job. No input is known to need that.
-- **That a range is cheap to start.** Tests take a few primes from ranges that are too wide to
-  finish. The times above are only measured.
+- **That a range is cheap to start.** Tests count under 4 kB allocated for the first prime of a
+  range that's too wide to finish. The times above are only measured.

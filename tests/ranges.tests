@@ -54,3 +54,12 @@ test "counting millions of primes takes under 5 MB" {
   expect count == 26_355_867
   expect allocated < 5_000_000
 }
+
+// A full segment or a deep table would give the same prime, at many times the cost.
+test "the first prime of a wide range takes under 4 kB, at any height" {
+  low = u64(1) << each(0..64)
+  var first: u64? = none
+  allocated = sim.bytes_allocated(() => { first = primes.between(low, top).first() })
+  expect first == primes.at_least(low)
+  expect allocated < 4000
+}
