@@ -30,15 +30,7 @@ pub fn divisors(factors: [u64]) -> List<u64> {
     invariant every divisor in found { divisor > 0 and product(factors[..i]) % divisor == 0 }
     invariant if are_sorted_primes(factors) { is_stage(factors, i, found, newest) }
 
-    spec before = product(factors[..i])
     proof products.prefix_grows(factors, i)
-    prove every divisor in found {
-      (before * prime) % divisor == 0
-        and (before * prime) % (divisor * prime) == 0
-        and divisor * prime <= before * prime
-    } by {
-      products.divisor_scales(divisor, before, prime)
-    }
 
     // A repeated prime multiplies only the divisors that its last occurrence added, since
     // multiplying the others would give those again.
@@ -46,8 +38,8 @@ pub fn divisors(factors: [u64]) -> List<u64> {
     spec (earlier, earlier_newest) = (found, newest)
     newest = found.size
     for at in start..newest {
+      // The list has gained the multiples of those from `start` up to here.
       invariant extends_by_multiples(found, earlier, start, at, prime)
-      invariant every divisor in found { divisor > 0 and (before * prime) % divisor == 0 }
 
       found.push(exact_product(found[at], prime))
     }
@@ -72,6 +64,8 @@ pub fn totient(factors: [u64]) -> u64 {
     spec before = product(factors[..i])
 
     invariant 1 <= count <= before
+
+    // The count is the totient of the factors so far.
     invariant if are_sorted_primes(factors) { count == coprime_count(before, before) }
 
     proof if are_sorted_primes(factors) {

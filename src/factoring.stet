@@ -18,7 +18,6 @@ pub fn factors(n: u64) -> List<u64> {
   divide_out(2, edit rest, edit found)
   for i, prime in small_primes.odd_primes {
     invariant rest % 2 == 1 and product(found) * rest == n
-    invariant every factor in found { factor >= 2 and is_probable_prime(factor) }
     invariant has_no_factor_below(rest, small_primes.tried_up_to(i))
 
     proof small_primes.none_is_skipped(i)

@@ -48,9 +48,3 @@ pub proof fn prefix_grows(factors: [u64], i: Int) {
 
   if i + 1 < factors.size { prefix_grows(factors, i + 1) }
 }
-
-pub proof fn divisor_scales(divisor: Int, n: Int, factor: Int) {
-  require divisor > 0, n > 0, factor > 0, n % divisor == 0
-  claim (n * factor) % divisor == 0 and (n * factor) % (divisor * factor) == 0
-  claim divisor * factor <= n * factor
-}

@@ -112,13 +112,8 @@ pub proof fn new_divisor_has_prime(divisor: Int, n: Int, prime: Int) {
   claim divisor % prime == 0 and divisor / prime > 0 and n % (divisor / prime) == 0
 
   spec times = n * prime / divisor
-  prove divisor * times == n * prime
-  multiple_is_divisible(prime, n)
   prime_divides_a_factor(prime, divisor, times)
-  if times % prime == 0 {
-    prove n * prime == divisor * (times / prime) * prime
-    prove n == divisor * (times / prime)
-  }
+  if times % prime == 0 { prove n == divisor * (times / prime) }
 
   cofactor_divides(prime, divisor)
 }

@@ -48,7 +48,6 @@ pub proof fn Modulus.forms_compare(self, x: Int, y: Int) {
 
   divisibility.remainder_of_product(x, 1 << 64, @n)
   divisibility.remainder_of_product(y, 1 << 64, @n)
-  if @form(x) == @form(y) { @word_cancels(x, y) }
 }
 
 pub proof fn Modulus.forms_add(self, x: Int, y: Int) {
@@ -72,6 +71,5 @@ pub proof fn Modulus.forms_multiply(self, x: Int, y: Int) {
 pub proof fn Modulus.forms_of_units(self) {
   claim @one == @form(1) and @subtract(0, @one) == @form(@n - 1)
 
-  @forms_compare(0, 1)
   @forms_add(@n - 1, 1)
 }
