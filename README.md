@@ -29,6 +29,13 @@ fn main() {
 Everything comes in ascending order. The last four calls fail with `Zero` if n is 0.
 demo/main.stet is a longer example.
 
+A range's `has`, `last` and other methods go through its primes one by one, so ask `is_prime` or
+`at_most` about a wide one.
+
+A program under `must not panic` can use every call, apart from a range's `count()`, whose counter
+is std's. One under `must terminate` can't loop over a range. For a `claim terminates` on such a
+loop, give it the `decreases` that proved.stet does.
+
 ## How it works, and how fast
 Primality is Miller-Rabin with the first twelve primes as bases. Factoring is trial division below
 1024 and then Pollard's rho, with a fixed series of retries. It never uses random numbers.
