@@ -1,8 +1,7 @@
 # Notes
 
 ## Open questions
-- SPEC.md refuses to factor zero, and is silent on zero's divisors and totient. Both are refused
-  too: every number divides zero, and the totient is defined for positive numbers.
+None.
 
 ## Rules that must always hold
 1. A number is called prime exactly when slow trial division says that it is.
@@ -13,6 +12,13 @@
    it that share no factor with it.
 5. No number, however large, makes a call overflow, crash or run forever.
 6. Sieving takes a few megabytes at most, however high or wide the range is.
+7. A padded or trimmed length fits, and none nearer on that side does. I get none only when there
+   isn't one, even at the very top of the range.
+8. My stages and leftover primes together multiply back to my length. Every stage is one of my
+   radices, and every leftover is prime.
+9. No choice of my radices covers more of my length, or covers as much in fewer stages.
 
 ## Other rules
 - A range that has ended stays ended: `next` keeps returning none.
+- Padding, trimming and splitting take a few milliseconds at most, for up to ten radices, none above
+  16, and a number below 2^32. They take about a second at most for any radices and any number.
