@@ -10,6 +10,7 @@ import ./src/definitions {
   coprime_count, has_divisors_once, is_probable_prime, is_true_prime, twelve_bases_suffice,
 }
 import ./src/factoring
+import ./src/lengths
 import ./src/primality
 import ./src/products { product }
 import ./src/proofs/fermat
@@ -20,6 +21,13 @@ pub data Zero {}
 
 Zero is Shown {
   fn text(self) -> Text { "zero has no prime factorisation" }
+}
+
+// The failure of a call that's given a radix outside 2 to 32. It has the first such one.
+pub data BadRadix { radix: u64 }
+
+BadRadix is Shown {
+  fn text(self) -> Text { "radix {@radix} isn't from 2 to 32" }
 }
 
 pub data PrimePower { prime: u64, exponent: Int }
@@ -161,4 +169,25 @@ pub fn totient(n: u64) -> u64 fails Zero {
   claim if succeeds and twelve_bases_suffice() { result == coprime_count(n, n) }
 
   arithmetic.totient(factors(n))
+}
+
+// Returns each radix once, in ascending order.
+fn checked_radices(radices: [u64]) -> List<u64> fails BadRadix {
+  for radix in radices {
+    if radix < 2 or radix > 32 { fail BadRadix { radix } }
+  }
+
+  var distinct = List<u64>()
+  for radix in u64(2)..=32 {
+    if radices.has(radix) { distinct.push(radix) }
+  }
+
+  distinct
+}
+
+// Returns the greatest length that fits and is n or less. There's none for zero. A length fits if
+// it's a product of the radices, each used any number of times, so 1 always does. Each radix is
+// from 2 to 32, and their order and repeats make no difference.
+pub fn trim(n: u64, radices: [u64]) -> u64? fails BadRadix {
+  lengths.trim(n, checked_radices(radices))
 }

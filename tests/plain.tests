@@ -53,3 +53,22 @@ pub fn totient(n: u64) -> u64 {
 
   count
 }
+
+pub fn fits(length: u64, radices: [u64]) -> Bool {
+  length == 1
+    or (length > 1 and radices.any(radix => length % radix == 0 and fits(length / radix, radices)))
+}
+
+// Every u64 that fits, in no order. There are too many unless the radices are few.
+pub fn fitting_lengths(radices: [u64]) -> List<u64> {
+  var found: List<u64> = [1]
+  for radix in radices {
+    var at = 0
+    while at < found.size {
+      if found[at].checked_mul(radix) is some(length) { found.push(length) }
+      at += 1
+    }
+  }
+
+  found
+}

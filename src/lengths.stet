@@ -1,0 +1,62 @@
+// Finds the nearest length that fits, which means that it's a product of the radices.
+//
+// Over 10^8 u64s can fit, which is too many to list. So the radices are put in two groups, and each
+// length is found as a product of the first group's times a product of the second's.
+
+// Returns the greatest length that fits and is n or less.
+pub fn trim(n: u64, radices: [u64]) -> u64? {
+  (firsts, seconds) = halves(n, radices)
+  var greatest: u64? = none
+  for second in seconds {
+    end = firsts.partition_point(first => first.checked_mul(second) is some(length) and length <= n)
+    if end > 0 and firsts[end - 1].checked_mul(second) is some(length) {
+      greatest = max(greatest else length, length)
+    }
+  }
+
+  greatest
+}
+
+// Any grouping gives the same answers. This one puts the primes up to 11 in the first group, which
+// keeps each list under 400,000 products.
+fn is_in_first_group(radix: u64) -> Bool { radix is not 13 | 17 | 19 | 23 | 26 | 29 | 31 }
+
+fn halves(n: u64, radices: [u64]) -> (List<u64>, List<u64>) {
+  firsts = products_reaching(n, radices.filter(radix => is_in_first_group(radix)))
+  seconds = products_reaching(n, radices.filter(radix => not is_in_first_group(radix)))
+  (firsts, seconds)
+}
+
+// `at` is the position of the first product that the radix takes past all those found so far.
+data Cursor { radix: u64, at: Size }
+
+// Returns the radices' products in ascending order, from 1 to the first that's n or more, or else
+// to the last that a u64 holds. This is Dijkstra's way of listing the Hamming numbers.
+fn products_reaching(n: u64, radices: [u64]) -> List<u64> {
+  var found: List<u64> = [1], cursors = radices.map(radix => Cursor { radix, at: 0 })
+  while found[found.size - 1] < n {
+    invariant found.size > 0 and every cursor in cursors { cursor.at < found.size }
+
+    next = least_multiple(found, cursors) else break
+    for edit cursor in cursors {
+      if found[cursor.at].checked_mul(cursor.radix) == next { cursor.at += 1 }
+    }
+
+    found.push(next)
+  }
+
+  found
+}
+
+fn least_multiple(found: [u64], cursors: [Cursor]) -> u64? {
+  require every cursor in cursors { cursor.at < found.size }
+
+  var least: u64? = none
+  for cursor in cursors {
+    if found[cursor.at].checked_mul(cursor.radix) is some(multiple) {
+      least = min(least else multiple, multiple)
+    }
+  }
+
+  least
+}

@@ -1,0 +1,44 @@
+import primes { BadRadix }
+import ./plain
+import ./radices { Radix, every_radix, picked_by, usual }
+
+const top = u64.max_value()
+
+expect primes.trim(10_007, usual) == 10_000
+expect primes.trim(44_100, usual) == 44_100
+expect primes.trim(0, usual) is none
+expect primes.trim(100, [6, 4, 6]) == 96
+expect primes.trim(24, [4, 6]) == 24 and primes.trim(12, [4, 6]) == 6
+expect primes.trim(2, []) == 1
+expect primes.trim(top, [2, 3, 5]) == 18_432_000_000_000_000_000
+expect primes.trim(top, every_radix) == 18_446_741_872_289_280_000
+
+expect "{BadRadix { radix: 33 }}" == "radix 33 isn't from 2 to 32"
+
+test "the first bad radix is refused, whatever the number" {
+  n: u64 = each(0, 1, 8, top)
+  expect primes.trim(n, [2, 33, 1]) fails BadRadix { radix: 33 }
+
+  radix: u64 = each(0, 1, 33, 258, top)
+  expect primes.trim(n, [radix]) fails BadRadix { radix }
+}
+
+test "small numbers get the nearest length that fits" (mask: u32) {
+  radices = picked_by(mask)
+  var below: u64? = none
+  for n in u64(0)..150 {
+    if plain.fits(n, radices) { below = n }
+    expect primes.trim(n, radices) == below
+  }
+}
+
+// The radices come in any order, and may repeat.
+test "numbers of every size get the nearest length that fits" (three: [Radix; 3], seed: u64) {
+  radices = three.map(radix => u64(radix))
+  all = plain.fitting_lengths(radices)
+  scattered = seed *% 0x9e37_79b9_7f4a_7c15
+  fitting = all[Int(scattered % u64(all.size))]
+  for n in [scattered >> Int(seed % 64), fitting - 1, fitting, fitting + 1, top] {
+    expect primes.trim(n, radices) == all.filter(length => length <= n).max()
+  }
+}
