@@ -185,9 +185,15 @@ fn checked_radices(radices: [u64]) -> List<u64> fails BadRadix {
   distinct
 }
 
-// Returns the greatest length that fits and is n or less. There's none for zero. A length fits if
+// Returns the least length that fits and is n or more, or none if no u64 is one. A length fits if
 // it's a product of the radices, each used any number of times, so 1 always does. Each radix is
 // from 2 to 32, and their order and repeats make no difference.
+pub fn pad(n: u64, radices: [u64]) -> u64? fails BadRadix {
+  lengths.pad(n, checked_radices(radices))
+}
+
+// Returns the greatest length that fits, as `pad` means it, and is n or less. There's none for
+// zero.
 pub fn trim(n: u64, radices: [u64]) -> u64? fails BadRadix {
   lengths.trim(n, checked_radices(radices))
 }

@@ -3,6 +3,20 @@
 // Over 10^8 u64s can fit, which is too many to list. So the radices are put in two groups, and each
 // length is found as a product of the first group's times a product of the second's.
 
+// Returns the least length that fits and is n or more.
+pub fn pad(n: u64, radices: [u64]) -> u64? {
+  (firsts, seconds) = halves(n, radices)
+  var least: u64? = none
+  for second in seconds {
+    at = firsts.partition_point(first => first.checked_mul(second) is some(length) and length < n)
+    if at < firsts.size and firsts[at].checked_mul(second) is some(length) {
+      least = min(least else length, length)
+    }
+  }
+
+  least
+}
+
 // Returns the greatest length that fits and is n or less.
 pub fn trim(n: u64, radices: [u64]) -> u64? {
   (firsts, seconds) = halves(n, radices)

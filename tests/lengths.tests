@@ -4,6 +4,17 @@ import ./radices { Radix, every_radix, picked_by, usual }
 
 const top = u64.max_value()
 
+expect primes.pad(10_007, usual) == 10_080
+expect primes.pad(44_100, usual) == 44_100
+expect primes.pad(0, usual) == 1 and primes.pad(0, []) == 1
+expect primes.pad(100, [6, 4, 6]) == 144
+expect primes.pad(24, [4, 6]) == 24 and primes.pad(12, [4, 6]) == 16
+expect primes.pad(2, []) is none
+expect primes.pad((1 << 63) + 1, [2]) is none
+expect primes.pad((1 << 63) + 1, [3]) == 12_157_665_459_056_928_801
+expect primes.pad(top, [2, 3, 5]) is none
+expect primes.pad(10_000_000_000_000_000_001, every_radix) == 10_000_000_828_125_000_000
+
 expect primes.trim(10_007, usual) == 10_000
 expect primes.trim(44_100, usual) == 44_100
 expect primes.trim(0, usual) is none
@@ -17,9 +28,11 @@ expect "{BadRadix { radix: 33 }}" == "radix 33 isn't from 2 to 32"
 
 test "the first bad radix is refused, whatever the number" {
   n: u64 = each(0, 1, 8, top)
+  expect primes.pad(n, [2, 33, 1]) fails BadRadix { radix: 33 }
   expect primes.trim(n, [2, 33, 1]) fails BadRadix { radix: 33 }
 
   radix: u64 = each(0, 1, 33, 258, top)
+  expect primes.pad(n, [radix]) fails BadRadix { radix }
   expect primes.trim(n, [radix]) fails BadRadix { radix }
 }
 
@@ -27,7 +40,11 @@ test "small numbers get the nearest length that fits" (mask: u32) {
   radices = picked_by(mask)
   var below: u64? = none
   for n in u64(0)..150 {
-    if plain.fits(n, radices) { below = n }
+    if plain.fits(n, radices) {
+      for padded in (below else 0) + 1..=n { expect primes.pad(padded, radices) == n }
+      below = n
+    }
+
     expect primes.trim(n, radices) == below
   }
 }
@@ -39,6 +56,7 @@ test "numbers of every size get the nearest length that fits" (three: [Radix; 3]
   scattered = seed *% 0x9e37_79b9_7f4a_7c15
   fitting = all[Int(scattered % u64(all.size))]
   for n in [scattered >> Int(seed % 64), fitting - 1, fitting, fitting + 1, top] {
+    expect primes.pad(n, radices) == all.filter(length => length >= n).min()
     expect primes.trim(n, radices) == all.filter(length => length <= n).max()
   }
 }
