@@ -15,6 +15,7 @@ import ./src/primality
 import ./src/products { product }
 import ./src/proofs/fermat
 import ./src/sieve
+import ./src/stages
 
 // The failure of a call that needs the factors of zero, which no primes multiply to.
 pub data Zero {}
@@ -31,6 +32,9 @@ BadRadix is Shown {
 }
 
 pub data PrimePower { prime: u64, exponent: Int }
+
+// A length's stages and its leftover primes. Both are in ascending order, with repeats.
+pub data Split { stages: List<u64>, leftover_primes: List<u64> }
 
 // An iterator over the primes in a range.
 pub type Primes = sieve.Primes
@@ -173,6 +177,10 @@ pub fn totient(n: u64) -> u64 fails Zero {
 
 // Returns each radix once, in ascending order.
 fn checked_radices(radices: [u64]) -> List<u64> fails BadRadix {
+  claim if succeeds {
+    every radix in result { radix >= 2 }
+  }
+
   for radix in radices {
     if radix < 2 or radix > 32 { fail BadRadix { radix } }
   }
@@ -196,4 +204,14 @@ pub fn pad(n: u64, radices: [u64]) -> u64? fails BadRadix {
 // zero.
 pub fn trim(n: u64, radices: [u64]) -> u64? fails BadRadix {
   lengths.trim(n, checked_radices(radices))
+}
+
+// Splits a length into stages, which are radices, and the prime factors of what they leave. The
+// stages multiply to the greatest divisor that fits, as `pad` means it, and are as few as possible.
+// A tie goes to the way whose largest stage is smallest, then its second largest, and so on. A bad
+// radix is refused even if the length is zero.
+pub fn split(length: u64, radices: [u64]) -> Split fails BadRadix | Zero {
+  distinct = checked_radices(radices)
+  cover = stages.best_cover(divisors(length), distinct)
+  Split { stages: cover.stages, leftover_primes: factors(length / cover.length) }
 }

@@ -22,6 +22,48 @@ fn factor_count(n: u64) -> Int {
 
 fn prime_below(n: u64) -> u64 { primes.at_most(n) else panic("every input is above 1") }
 
+// Prints the slowest of the calls, since a program makes only a few of them.
+fn time_slowest(label: Str, inputs: [u64], lists: [List<u64>], call: fn(u64, [u64]) -> Int) {
+  var slowest = 0s, worst = ""
+  for radices in lists {
+    for n in inputs {
+      // The best of three leaves out the machine's own pauses.
+      took = List
+          .filled_by(3, _ => {
+            start = Clock.monotonic()
+            _ = call(n, radices)
+            Clock.monotonic() - start
+          })
+          .min()
+        else 0s
+
+      if took > slowest { (slowest, worst) = (took, "{n}, {radices}") }
+    }
+  }
+
+  nanoseconds = slowest.micros() * 1000
+  Console.print("{label.pad_end(44)} {nanoseconds.with_commas().pad_start(14)} ns  ({worst})")
+}
+
+fn time_transforms(label: Str, inputs: [u64], lists: [List<u64>]) {
+  time_slowest("pad, {label}", inputs, lists, (n, radices) => {
+    Int(primes.pad(n, radices) is none) catch _ { panic("no radix is bad") }
+  })
+
+  time_slowest("trim, {label}", inputs, lists, (n, radices) => {
+    Int(primes.trim(n, radices) is none) catch _ { panic("no radix is bad") }
+  })
+
+  time_slowest("split, {label}", inputs, lists, (n, radices) => {
+    primes.split(n, radices).stages.size catch _ { panic("no radix is bad, and no input is zero") }
+  })
+}
+
+// Each bit of the mask picks one radix.
+fn radices_in(mask: u32) -> List<u64> {
+  List.filled_by(31, bit => u64(bit + 2)).filter(radix => ((mask >> Int(radix - 2)) & 1) == 1)
+}
+
 fn main() {
   numbers = List.filled_by(100_000, i => u64(i + 1) *% 0x9e37_79b9_7f4a_7c15)
   large_primes = numbers.map(n => prime_below(n | (1 << 63)))
@@ -43,4 +85,14 @@ fn main() {
   time_range(1_000_000_000_000_000, 1_000_000_000)
   time_range(u64.max_value() - 100_000_000, 100_000_000)
   time_range(u64.max_value() - 1000, 1000)
+
+  // The inputs are the largest number, the one with the most divisors, and the one with the most
+  // that the radices can make.
+  tens = List.filled_by(1 << 15, mask => radices_in(u32(mask))).filter(list => list.size == 10)
+  time_transforms("ten radices up to 16", [(1 << 32) - 1, 3_491_888_400, 3_632_428_800], tens)
+
+  // Every radix, and then with a quarter of them left out.
+  most = numbers[..100].map(n => radices_in(u32.wrap(n | (n >> 32))))
+  longest: List<u64> = [u64.max_value(), 18_401_055_938_125_660_800, 17_345_754_773_579_232_000]
+  time_transforms("any radices", longest, [radices_in(u32.max_value())] + most)
 }

@@ -72,3 +72,29 @@ pub fn fitting_lengths(radices: [u64]) -> List<u64> {
 
   found
 }
+
+// Every choice of radices whose product divides the length, each with its largest stage first.
+fn choices(length: u64, radices: [u64]) -> List<List<u64>> {
+  var found: List<List<u64>> = [[]]
+  for largest in Set.of(radices) {
+    if length % largest != 0 { continue }
+    for rest in choices(length / largest, radices.filter(radix => radix <= largest)) {
+      found.push([largest] + rest)
+    }
+  }
+
+  found
+}
+
+fn left_by(stages: [u64], length: u64) -> u64 {
+  var left = length
+  for stage in stages { left /= stage }
+  left
+}
+
+// Returns the stages and the leftover primes.
+pub fn split(length: u64, radices: [u64]) -> (List<u64>, List<u64>) {
+  ranked = choices(length, radices).map(stages => (left_by(stages, length), stages.size, stages))
+  (left, _, best) = ranked.min() else panic("no stages at all is a choice")
+  (best.reversed(), factors(left))
+}

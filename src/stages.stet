@@ -1,0 +1,41 @@
+// Groups as much of a length as it can into the fewest stages.
+
+// Some stages, and the length that they multiply to.
+pub data Cover { stages: List<u64>, length: u64 } where length > 0
+
+// Returns the greatest of the divisors that fits, with its best stages. It takes all of a length's
+// divisors, and both lists are in ascending order.
+//
+// Taking the largest stage off a divisor's best stages leaves the best ones for a smaller divisor,
+// so each is worked out from those before it.
+pub fn best_cover(divisors: [u64], radices: [u64]) -> Cover {
+  require every radix in radices { radix >= 2 }
+
+  var best = Map<u64, List<u64>>(), greatest = Cover { stages: [], length: 1 }
+  best[1] = []
+  for divisor in divisors {
+    if divisor > 1 and best_stages(divisor, radices, best) is some(stages) {
+      greatest = Cover { stages, length: divisor }
+      best[divisor] = stages
+    }
+  }
+
+  greatest
+}
+
+// Tries each radix as the largest stage. Only fewer stages displace an earlier try, so a tie goes
+// to the smaller radix.
+fn best_stages(length: u64, radices: [u64], best: Map<u64, List<u64>>) -> List<u64>? {
+  require every radix in radices { radix >= 2 }
+
+  var chosen: List<u64>? = none
+  for radix in radices {
+    if length % radix != 0 { continue }
+    rest = best.get(length / radix) else continue
+    if rest.last() is some(largest) and largest > radix { continue }
+    if chosen is some(stages) and stages.size <= rest.size + 1 { continue }
+    chosen = rest + [radix]
+  }
+
+  chosen
+}
