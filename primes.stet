@@ -7,7 +7,8 @@ must not panic
 
 import ./src/arithmetic
 import ./src/definitions {
-  coprime_count, has_divisors_once, is_probable_prime, is_true_prime, twelve_bases_suffice,
+  are_allowed, coprime_count, has_divisors_once, is_first_bad_radix, is_probable_prime,
+  is_true_prime, twelve_bases_suffice,
 }
 import ./src/factoring
 import ./src/lengths
@@ -177,9 +178,9 @@ pub fn totient(n: u64) -> u64 fails Zero {
 
 // Returns each radix once, in ascending order.
 fn checked_radices(radices: [u64]) -> List<u64> fails BadRadix {
-  claim if succeeds {
-    every radix in result { radix >= 2 }
-  }
+  claim fails == not are_allowed(radices)
+  claim if fails BadRadix { radix } { is_first_bad_radix(radix, radices) }
+  claim if succeeds { are_allowed(result) }
 
   for radix in radices {
     if radix < 2 or radix > 32 { fail BadRadix { radix } }
@@ -197,12 +198,20 @@ fn checked_radices(radices: [u64]) -> List<u64> fails BadRadix {
 // it's a product of the radices, each used any number of times, so 1 always does. Each radix is
 // from 2 to 32, and their order and repeats make no difference.
 pub fn pad(n: u64, radices: [u64]) -> u64? fails BadRadix {
+  claim terminates
+  claim fails == not are_allowed(radices)
+  claim if fails BadRadix { radix } { is_first_bad_radix(radix, radices) }
+
   lengths.pad(n, checked_radices(radices))
 }
 
 // Returns the greatest length that fits, as `pad` means it, and is n or less. There's none for
 // zero.
 pub fn trim(n: u64, radices: [u64]) -> u64? fails BadRadix {
+  claim terminates
+  claim fails == not are_allowed(radices)
+  claim if fails BadRadix { radix } { is_first_bad_radix(radix, radices) }
+
   lengths.trim(n, checked_radices(radices))
 }
 
@@ -211,6 +220,11 @@ pub fn trim(n: u64, radices: [u64]) -> u64? fails BadRadix {
 // A tie goes to the way whose largest stage is smallest, then its second largest, and so on. A bad
 // radix is refused even if the length is zero.
 pub fn split(length: u64, radices: [u64]) -> Split fails BadRadix | Zero {
+  claim terminates
+  claim (fails BadRadix) == not are_allowed(radices)
+  claim if fails BadRadix { radix } { is_first_bad_radix(radix, radices) }
+  claim (fails Zero) == (are_allowed(radices) and length == 0)
+
   distinct = checked_radices(radices)
   cover = stages.best_cover(divisors(length), distinct)
   Split { stages: cover.stages, leftover_primes: factors(length / cover.length) }

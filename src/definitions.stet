@@ -65,3 +65,13 @@ pub spec fn share_no_factor(a: Int, b: Int) -> Bool {
 pub spec fn coprime_count(n: Int, last: Int) -> Int {
   if last <= 0 { 0 } else { coprime_count(n, last - 1) + Int(share_no_factor(last, n)) }
 }
+
+pub spec fn are_allowed(radices: [u64]) -> Bool {
+  every radix in radices { 2 <= radix <= 32 }
+}
+
+pub spec fn is_first_bad_radix(radix: u64, radices: [u64]) -> Bool {
+  any at in 0..radices.size {
+    radices[at] == radix and are_allowed(radices[..at]) and not (2 <= radix <= 32)
+  }
+}

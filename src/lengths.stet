@@ -3,8 +3,14 @@
 // Over 10^8 u64s can fit, which is too many to list. So the radices are put in two groups, and each
 // length is found as a product of the first group's times a product of the second's.
 
+part proofs/lengths
+
+import ./definitions { are_allowed }
+
 // Returns the least length that fits and is n or more.
 pub fn pad(n: u64, radices: [u64]) -> u64? {
+  proved require are_allowed(radices)
+
   (firsts, seconds) = halves(n, radices)
   var least: u64? = none
   for second in seconds {
@@ -19,6 +25,8 @@ pub fn pad(n: u64, radices: [u64]) -> u64? {
 
 // Returns the greatest length that fits and is n or less.
 pub fn trim(n: u64, radices: [u64]) -> u64? {
+  proved require are_allowed(radices)
+
   (firsts, seconds) = halves(n, radices)
   var greatest: u64? = none
   for second in seconds {
@@ -36,6 +44,8 @@ pub fn trim(n: u64, radices: [u64]) -> u64? {
 fn is_in_first_group(radix: u64) -> Bool { radix is not 13 | 17 | 19 | 23 | 26 | 29 | 31 }
 
 fn halves(n: u64, radices: [u64]) -> (List<u64>, List<u64>) {
+  proved require are_allowed(radices)
+
   firsts = products_reaching(n, radices.filter(radix => is_in_first_group(radix)))
   seconds = products_reaching(n, radices.filter(radix => not is_in_first_group(radix)))
   (firsts, seconds)
@@ -47,12 +57,24 @@ data Cursor { radix: u64, at: Size }
 // Returns the radices' products in ascending order, from 1 to the first that's n or more, or else
 // to the last that a u64 holds. This is Dijkstra's way of listing the Hamming numbers.
 fn products_reaching(n: u64, radices: [u64]) -> List<u64> {
+  proved require are_allowed(radices)
+  claim terminates
+  claim is_ascending(result)
+
   var found: List<u64> = [1], cursors = radices.map(radix => Cursor { radix, at: 0 })
   while found[found.size - 1] < n {
     invariant found.size > 0 and every cursor in cursors { cursor.at < found.size }
+    invariant found[0] == 1 and is_ascending(found)
+    invariant every cursor in cursors { is_placed(cursor, found) }
+    decreases u64.max_value() - found[found.size - 1]
 
     next = least_multiple(found, cursors) else break
-    for edit cursor in cursors {
+    spec before = cursors
+    for done, edit cursor in cursors {
+      invariant every i in 0..done { is_placed(cursors[i], found + [next]) }
+      invariant cursors[done..] == before[done..]
+
+      proof step_places(cursor, found, next)
       if found[cursor.at].checked_mul(cursor.radix) == next { cursor.at += 1 }
     }
 
@@ -64,6 +86,14 @@ fn products_reaching(n: u64, radices: [u64]) -> List<u64> {
 
 fn least_multiple(found: [u64], cursors: [Cursor]) -> u64? {
   require every cursor in cursors { cursor.at < found.size }
+  claim if result is some(least) {
+    any cursor in cursors { multiple_at(cursor, found) == least }
+  }
+
+  claim every cursor in cursors {
+    multiple_at(cursor, found) > u64.max_value()
+      or (result is some(least) and least <= multiple_at(cursor, found))
+  }
 
   var least: u64? = none
   for cursor in cursors {
