@@ -1,5 +1,5 @@
-// What the claims mean by a prime, written as a textbook would. Nothing here is compiled, and
-// nothing here may call the code that it's used to judge.
+// What the claims mean by a prime, and by a length that fits, written as a textbook would. Nothing
+// here is compiled, and nothing here may call the code that it's used to judge.
 
 // Slow trial division.
 pub spec fn is_true_prime(n: Int) -> Bool {
@@ -74,4 +74,14 @@ pub spec fn is_first_bad_radix(radix: u64, radices: [u64]) -> Bool {
   any at in 0..radices.size {
     radices[at] == radix and are_allowed(radices[..at]) and not (2 <= radix <= 32)
   }
+}
+
+// The length is a product of the radices, each used any number of times.
+pub spec fn fits(length: Int, radices: [u64]) -> Bool {
+  decreases length
+
+  length == 1
+    or (length > 1 and any radix in radices {
+      radix >= 2 and length % radix == 0 and fits(length / radix, radices)
+    })
 }

@@ -5,7 +5,8 @@
 
 part proofs/lengths
 
-import ./definitions { are_allowed }
+import ./definitions { are_allowed, fits }
+import ./proofs/fitting
 
 // Returns the least length that fits and is n or more.
 pub fn pad(n: u64, radices: [u64]) -> u64? {
@@ -59,19 +60,28 @@ data Cursor { radix: u64, at: Size }
 fn products_reaching(n: u64, radices: [u64]) -> List<u64> {
   proved require are_allowed(radices)
   claim terminates
-  claim is_ascending(result)
+  claim lists_products(result, radices)
+  claim reaches(result, n, radices)
 
   var found: List<u64> = [1], cursors = radices.map(radix => Cursor { radix, at: 0 })
   while found[found.size - 1] < n {
     invariant found.size > 0 and every cursor in cursors { cursor.at < found.size }
-    invariant found[0] == 1 and is_ascending(found)
+    invariant lists_products(found, radices)
+    invariant cursors.size == radices.size
+    invariant every i in 0..radices.size { cursors[i].radix == radices[i] }
     invariant every cursor in cursors { is_placed(cursor, found) }
     decreases u64.max_value() - found[found.size - 1]
 
-    next = least_multiple(found, cursors) else break
+    next = least_multiple(found, cursors) else {
+      proof none_between(found, cursors, radices, u64.max_value() + 1)
+      break
+    }
+
+    proof next_is_listed(found, cursors, radices, next)
     spec before = cursors
     for done, edit cursor in cursors {
       invariant every i in 0..done { is_placed(cursors[i], found + [next]) }
+      invariant every i in 0..radices.size { cursors[i].radix == radices[i] }
       invariant cursors[done..] == before[done..]
 
       proof step_places(cursor, found, next)

@@ -29,3 +29,70 @@ proof fn step_places(cursor: Cursor, found: [u64], next: u64) {
     (found + [next])[cursor.at + 1] * cursor.radix > next
   }
 }
+
+// The list has the lengths that fit, in order, from 1 up to its last.
+spec fn lists_products(found: [u64], radices: [u64]) -> Bool {
+  found.size > 0
+    and found[0] == 1
+    and is_ascending(found)
+    and (every length in found { fits(length, radices) })
+    and every length: u64 {
+      if length <= found[found.size - 1] and fits(length, radices) { found.has(length) }
+    }
+}
+
+// The list goes as far as n, or else no u64 beyond it fits.
+spec fn reaches(found: [u64], n: u64, radices: [u64]) -> Bool {
+  found.size > 0
+    and (found[found.size - 1] >= n or every length: u64 {
+      if fits(length, radices) { length <= found[found.size - 1] }
+    })
+}
+
+// Each radix has its cursor, and none of them points to a multiple below `end`.
+spec fn cursors_pass(end: Int, cursors: [Cursor], found: [u64], radices: [u64]) -> Bool {
+  cursors.size == radices.size and every i in 0..radices.size {
+    cursors[i].radix == radices[i]
+      and is_placed(cursors[i], found)
+      and multiple_at(cursors[i], found) >= end
+  }
+}
+
+// The least length past the list is a radix times one that's in it, at or after that one's cursor.
+proof fn passes_cursors(found: [u64], cursors: [Cursor], radices: [u64], end: Int, length: Int) {
+  require lists_products(found, radices), cursors_pass(end, cursors, found, radices)
+  require fits(length, radices), length > found[found.size - 1]
+  claim length >= end
+  decreases length
+
+  spec i = fitting.last_used(length, radices)
+  spec (cursor, rest) = (cursors[i], length / radices[i])
+  if rest > found[found.size - 1] {
+    passes_cursors(found, cursors, radices, end, rest)
+  } else {
+    prove found.has(u64(rest))
+    spec at = found.find(rest) else never
+    if at < cursor.at { prove rest <= found[cursor.at - 1] }
+    prove at >= cursor.at
+    prove rest >= found[cursor.at]
+  }
+}
+
+proof fn none_between(found: [u64], cursors: [Cursor], radices: [u64], end: Int) {
+  require lists_products(found, radices), cursors_pass(end, cursors, found, radices)
+  claim every length: u64 {
+    if length > found[found.size - 1] and fits(length, radices) { length >= end }
+  } by {
+    passes_cursors(found, cursors, radices, end, length)
+  }
+}
+
+proof fn next_is_listed(found: [u64], cursors: [Cursor], radices: [u64], next: u64) {
+  require lists_products(found, radices), cursors_pass(next, cursors, found, radices)
+  require any cursor in cursors { multiple_at(cursor, found) == next }
+  claim lists_products(found + [next], radices)
+
+  spec i = cursors.find_where(cursor => multiple_at(cursor, found) == next) else never
+  fitting.multiple_fits(found[cursors[i].at], radices[i], radices)
+  none_between(found, cursors, radices, next)
+}
