@@ -7,7 +7,7 @@ must not panic
 
 import ./src/arithmetic
 import ./src/definitions {
-  are_allowed, coprime_count, has_divisors_once, is_first_bad_radix, is_probable_prime,
+  are_allowed, coprime_count, fits, has_divisors_once, is_first_bad_radix, is_probable_prime,
   is_true_prime, twelve_bases_suffice,
 }
 import ./src/factoring
@@ -15,6 +15,7 @@ import ./src/lengths
 import ./src/primality
 import ./src/products { product }
 import ./src/proofs/fermat
+import ./src/proofs/fitting
 import ./src/sieve
 import ./src/stages
 
@@ -181,6 +182,13 @@ fn checked_radices(radices: [u64]) -> List<u64> fails BadRadix {
   claim fails == not are_allowed(radices)
   claim if fails BadRadix { radix } { is_first_bad_radix(radix, radices) }
   claim if succeeds { are_allowed(result) }
+  claim if succeeds {
+    every radix: u64 { result.has(radix) == radices.has(radix) }
+  }
+
+  claim if succeeds {
+    every length: u64 { fits(length, result) == fits(length, radices) }
+  }
 
   for radix in radices {
     if radix < 2 or radix > 32 { fail BadRadix { radix } }
@@ -191,6 +199,7 @@ fn checked_radices(radices: [u64]) -> List<u64> fails BadRadix {
     if radices.has(radix) { distinct.push(radix) }
   }
 
+  proof fitting.same_radices_fit(distinct, radices)
   distinct
 }
 
@@ -201,6 +210,12 @@ pub fn pad(n: u64, radices: [u64]) -> u64? fails BadRadix {
   claim terminates
   claim fails == not are_allowed(radices)
   claim if fails BadRadix { radix } { is_first_bad_radix(radix, radices) }
+  claim if succeeds and result is some(length) { length >= n and fits(length, radices) }
+  claim if succeeds {
+    every other: u64 {
+      if other >= n and fits(other, radices) { result is some(length) and length <= other }
+    }
+  }
 
   lengths.pad(n, checked_radices(radices))
 }
@@ -211,6 +226,12 @@ pub fn trim(n: u64, radices: [u64]) -> u64? fails BadRadix {
   claim terminates
   claim fails == not are_allowed(radices)
   claim if fails BadRadix { radix } { is_first_bad_radix(radix, radices) }
+  claim if succeeds and result is some(length) { length <= n and fits(length, radices) }
+  claim if succeeds {
+    every other: u64 {
+      if other <= n and fits(other, radices) { result is some(length) and length >= other }
+    }
+  }
 
   lengths.trim(n, checked_radices(radices))
 }

@@ -11,12 +11,27 @@ import ./proofs/fitting
 // Returns the least length that fits and is n or more.
 pub fn pad(n: u64, radices: [u64]) -> u64? {
   proved require are_allowed(radices)
+  claim if result is some(length) { length >= n and fits(length, radices) }
+  claim every other: u64 {
+    if other >= n and fits(other, radices) { result is some(length) and length <= other }
+  }
 
   (firsts, seconds) = halves(n, radices)
   var least: u64? = none
-  for second in seconds {
+  for done, second in seconds {
+    invariant if least is some(length) { length >= n and fits(length, radices) }
+    invariant every j in 0..done {
+      every first in firsts {
+        if n <= first * seconds[j] <= u64.max_value() {
+          least is some(length) and length <= first * seconds[j]
+        }
+      }
+    }
+
     at = firsts.partition_point(first => first.checked_mul(second) is some(length) and length < n)
+    proof order_is_kept(firsts, second)
     if at < firsts.size and firsts[at].checked_mul(second) is some(length) {
+      proof fitting.product_fits(firsts[at], second, radices)
       least = min(least else length, length)
     }
   }
@@ -27,12 +42,25 @@ pub fn pad(n: u64, radices: [u64]) -> u64? {
 // Returns the greatest length that fits and is n or less.
 pub fn trim(n: u64, radices: [u64]) -> u64? {
   proved require are_allowed(radices)
+  claim if result is some(length) { length <= n and fits(length, radices) }
+  claim every other: u64 {
+    if other <= n and fits(other, radices) { result is some(length) and length >= other }
+  }
 
   (firsts, seconds) = halves(n, radices)
   var greatest: u64? = none
-  for second in seconds {
+  for done, second in seconds {
+    invariant if greatest is some(length) { length <= n and fits(length, radices) }
+    invariant every j in 0..done {
+      every first in firsts {
+        if first * seconds[j] <= n { greatest is some(length) and length >= first * seconds[j] }
+      }
+    }
+
     end = firsts.partition_point(first => first.checked_mul(second) is some(length) and length <= n)
+    proof order_is_kept(firsts, second)
     if end > 0 and firsts[end - 1].checked_mul(second) is some(length) {
+      proof fitting.product_fits(firsts[end - 1], second, radices)
       greatest = max(greatest else length, length)
     }
   }
@@ -46,9 +74,34 @@ fn is_in_first_group(radix: u64) -> Bool { radix is not 13 | 17 | 19 | 23 | 26 |
 
 fn halves(n: u64, radices: [u64]) -> (List<u64>, List<u64>) {
   proved require are_allowed(radices)
+  claim is_ascending(result.0)
+  claim every first in result.0 { fits(first, radices) }
+  claim every second in result.1 { fits(second, radices) }
 
-  firsts = products_reaching(n, radices.filter(radix => is_in_first_group(radix)))
-  seconds = products_reaching(n, radices.filter(radix => not is_in_first_group(radix)))
+  // Each length that fits is a pair's product, or else some pair's is between it and n.
+  claim every length: u64 {
+    if fits(length, radices) { has_pair(result.0, result.1, min(n, length), length) }
+  }
+
+  first_group = radices.filter(radix => is_in_first_group(radix))
+  second_group = radices.filter(radix => not is_in_first_group(radix))
+  firsts = products_reaching(n, first_group)
+  seconds = products_reaching(n, second_group)
+  prove every first in firsts { fits(first, radices) } by {
+    fitting.more_radices_fit(first, first_group, radices)
+  }
+
+  prove every second in seconds { fits(second, radices) } by {
+    fitting.more_radices_fit(second, second_group, radices)
+  }
+
+  prove every length: u64 {
+    if fits(length, radices) { has_pair(firsts, seconds, min(n, length), length) }
+  } by {
+    spec (a, b) = fitting.parts(length, radices, first_group, second_group)
+    pair_is_listed(u64(a), u64(b), n, firsts, seconds, first_group, second_group)
+  }
+
   (firsts, seconds)
 }
 

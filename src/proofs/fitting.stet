@@ -22,3 +22,56 @@ pub spec fn last_used(length: Int, radices: [u64]) -> Int {
   radices.find_where(radix => radix >= 2 and length % radix == 0 and fits(length / radix, radices))
     else never
 }
+
+pub proof fn product_fits(a: Int, b: Int, radices: [u64]) {
+  require fits(a, radices), fits(b, radices)
+  claim fits(a * b, radices)
+  decreases b
+
+  if b > 1 {
+    spec radix = radices[last_used(b, radices)]
+    product_fits(a, b / radix, radices)
+    multiple_fits(a * (b / radix), radix, radices)
+  }
+}
+
+pub proof fn more_radices_fit(length: Int, some_radices: [u64], radices: [u64]) {
+  require fits(length, some_radices), every radix in some_radices { radices.has(radix) }
+  claim fits(length, radices)
+  decreases length
+
+  if length > 1 {
+    spec radix = some_radices[last_used(length, some_radices)]
+    more_radices_fit(length / radix, some_radices, radices)
+    multiple_fits(length / radix, radix, radices)
+  }
+}
+
+// Returns what each of two groups of the radices contributes to the length.
+pub spec fn parts(length: Int, radices: [u64], left: [u64], right: [u64]) -> (Int, Int) {
+  opaque
+
+  require fits(length, radices), every radix in radices { left.has(radix) or right.has(radix) }
+  claim fits(result.0, left) and fits(result.1, right) and result.0 * result.1 == length
+  claim 1 <= result.0 <= length and 1 <= result.1 <= length
+  decreases length
+
+  if length == 1 { return (1, 1) }
+  radix = radices[last_used(length, radices)]
+  (a, b) = parts(length / radix, radices, left, right)
+  if left.has(radix) {
+    proof multiple_fits(a, radix, left)
+    (a * radix, b)
+  } else {
+    proof multiple_fits(b, radix, right)
+    (a, b * radix)
+  }
+}
+
+pub proof fn same_radices_fit(a: [u64], b: [u64]) {
+  require every radix: u64 { a.has(radix) == b.has(radix) }
+  claim every length: u64 { fits(length, a) == fits(length, b) } by {
+    if fits(length, a) { more_radices_fit(length, a, b) }
+    if fits(length, b) { more_radices_fit(length, b, a) }
+  }
+}

@@ -96,3 +96,54 @@ proof fn next_is_listed(found: [u64], cursors: [Cursor], radices: [u64], next: u
   fitting.multiple_fits(found[cursors[i].at], radices[i], radices)
   none_between(found, cursors, radices, next)
 }
+
+// One of the firsts times one of the seconds is from low to high.
+spec fn has_pair(firsts: [u64], seconds: [u64], low: Int, high: Int) -> Bool {
+  any second in seconds {
+    any first in firsts { low <= first * second <= high }
+  }
+}
+
+proof fn pair_at(firsts: [u64], seconds: [u64], i: Int, j: Int, low: Int, high: Int) {
+  require 0 <= i < firsts.size, 0 <= j < seconds.size, low <= firsts[i] * seconds[j] <= high
+  claim has_pair(firsts, seconds, low, high)
+}
+
+// If a list stops short of a or b, then its last is already n or more, and pairs with 1.
+proof fn pair_is_listed(
+  a: u64,
+  b: u64,
+  n: u64,
+  firsts: [u64],
+  seconds: [u64],
+  left: [u64],
+  right: [u64],
+) {
+  require fits(a, left), lists_products(firsts, left), reaches(firsts, n, left)
+  require fits(b, right), lists_products(seconds, right), reaches(seconds, n, right)
+  claim has_pair(firsts, seconds, min(n, a * b), a * b)
+
+  prove a <= a * b and b <= a * b
+
+  if a > firsts[firsts.size - 1] {
+    pair_at(firsts, seconds, firsts.size - 1, 0, min(n, a * b), a * b)
+  } else if b > seconds[seconds.size - 1] {
+    pair_at(firsts, seconds, 0, seconds.size - 1, min(n, a * b), a * b)
+  } else {
+    pair_at(
+      firsts,
+      seconds,
+      firsts.find(a) else never,
+      seconds.find(b) else never,
+      min(n, a * b),
+      a * b,
+    )
+  }
+}
+
+proof fn order_is_kept(firsts: [u64], second: u64) {
+  require is_ascending(firsts)
+  claim every j in 0..firsts.size {
+    every i in 0..j { firsts[i] * second <= firsts[j] * second }
+  }
+}
