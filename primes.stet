@@ -7,8 +7,8 @@ must not panic
 
 import ./src/arithmetic
 import ./src/definitions {
-  are_allowed, coprime_count, fits, has_divisors_once, is_first_bad_radix, is_probable_prime,
-  is_true_prime, twelve_bases_suffice,
+  are_allowed, are_from, coprime_count, fits, has_divisors_once, is_first_bad_radix,
+  is_probable_prime, is_true_prime, twelve_bases_suffice,
 }
 import ./src/factoring
 import ./src/lengths
@@ -245,6 +245,22 @@ pub fn split(length: u64, radices: [u64]) -> Split fails BadRadix | Zero {
   claim (fails BadRadix) == not are_allowed(radices)
   claim if fails BadRadix { radix } { is_first_bad_radix(radix, radices) }
   claim (fails Zero) == (are_allowed(radices) and length == 0)
+  claim if succeeds {
+    product(result.stages) * product(result.leftover_primes) == length
+  }
+
+  claim if succeeds {
+    result.stages.is_sorted() and are_from(result.stages, radices)
+  }
+
+  claim if succeeds { result.leftover_primes.is_sorted() }
+  claim if succeeds {
+    every prime in result.leftover_primes { is_prime(prime) }
+  }
+
+  claim if succeeds and twelve_bases_suffice() {
+    every prime in result.leftover_primes { is_true_prime(prime) }
+  }
 
   distinct = checked_radices(radices)
   cover = stages.best_cover(divisors(length), distinct)

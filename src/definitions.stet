@@ -85,3 +85,14 @@ pub spec fn fits(length: Int, radices: [u64]) -> Bool {
       radix >= 2 and length % radix == 0 and fits(length / radix, radices)
     })
 }
+
+pub spec fn are_from(stages: [u64], radices: [u64]) -> Bool {
+  every stage in stages { radices.has(stage) }
+}
+
+// Each is at least as large as the one before it.
+pub spec fn are_in_order(stages: [u64]) -> Bool {
+  every j in 0..stages.size {
+    every i in 0..j { stages[i] <= stages[j] }
+  }
+}

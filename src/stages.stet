@@ -1,5 +1,10 @@
 // Groups as much of a length as it can into the fewest stages.
 
+part proofs/stages
+
+import ./definitions { are_from, are_in_order }
+import ./products { product }
+
 // Some stages, and the length that they multiply to.
 pub data Cover { stages: List<u64>, length: u64 } where length > 0
 
@@ -10,10 +15,15 @@ pub data Cover { stages: List<u64>, length: u64 } where length > 0
 // so each is worked out from those before it.
 pub fn best_cover(divisors: [u64], radices: [u64]) -> Cover {
   require every radix in radices { radix >= 2 }
+  claim is_way(result.stages, result.length, radices)
+  claim result.length == 1 or divisors.has(result.length)
 
   var best = Map<u64, List<u64>>(), greatest = Cover { stages: [], length: 1 }
   best[1] = []
   for divisor in divisors {
+    invariant has_ways(best, radices) and is_way(greatest.stages, greatest.length, radices)
+    invariant greatest.length == 1 or divisors.has(greatest.length)
+
     if divisor > 1 and best_stages(divisor, radices, best) is some(stages) {
       greatest = Cover { stages, length: divisor }
       best[divisor] = stages
@@ -27,13 +37,18 @@ pub fn best_cover(divisors: [u64], radices: [u64]) -> Cover {
 // to the smaller radix.
 fn best_stages(length: u64, radices: [u64], best: Map<u64, List<u64>>) -> List<u64>? {
   require every radix in radices { radix >= 2 }
+  proved require has_ways(best, radices)
+  claim if result is some(stages) { is_way(stages, length, radices) }
 
   var chosen: List<u64>? = none
   for radix in radices {
+    invariant if chosen is some(stages) { is_way(stages, length, radices) }
+
     if length % radix != 0 { continue }
     rest = best.get(length / radix) else continue
     if rest.last() is some(largest) and largest > radix { continue }
     if chosen is some(stages) and stages.size <= rest.size + 1 { continue }
+    proof way_grows(rest, radix, length, radices)
     chosen = rest + [radix]
   }
 
