@@ -7,8 +7,8 @@ must not panic
 
 import ./src/arithmetic
 import ./src/definitions {
-  are_allowed, are_from, coprime_count, fits, has_divisors_once, is_first_bad_radix,
-  is_probable_prime, is_true_prime, twelve_bases_suffice,
+  Choice, are_allowed, are_from, coprime_count, fits, has_divisors_once, is_as_good, is_ascending,
+  is_choice, is_first_bad_radix, is_probable_prime, is_true_prime, twelve_bases_suffice,
 }
 import ./src/factoring
 import ./src/lengths
@@ -181,7 +181,7 @@ pub fn totient(n: u64) -> u64 fails Zero {
 fn checked_radices(radices: [u64]) -> List<u64> fails BadRadix {
   claim fails == not are_allowed(radices)
   claim if fails BadRadix { radix } { is_first_bad_radix(radix, radices) }
-  claim if succeeds { are_allowed(result) }
+  claim if succeeds { are_allowed(result) and is_ascending(result) }
   claim if succeeds {
     every radix: u64 { result.has(radix) == radices.has(radix) }
   }
@@ -196,6 +196,8 @@ fn checked_radices(radices: [u64]) -> List<u64> fails BadRadix {
 
   var distinct = List<u64>()
   for radix in u64(2)..=32 {
+    invariant is_ascending(distinct) and every earlier in distinct { earlier < radix }
+
     if radices.has(radix) { distinct.push(radix) }
   }
 
@@ -262,7 +264,15 @@ pub fn split(length: u64, radices: [u64]) -> Split fails BadRadix | Zero {
     every prime in result.leftover_primes { is_true_prime(prime) }
   }
 
+  claim if succeeds and twelve_bases_suffice() {
+    every other: Choice {
+      if is_choice(other.stages, length, radices) { is_as_good(result.stages, other.stages) }
+    }
+  }
+
   distinct = checked_radices(radices)
-  cover = stages.best_cover(divisors(length), distinct)
+  all = divisors(length)
+  cover = stages.best_cover(all, distinct)
+  proof if twelve_bases_suffice() { stages.cover_is_best(cover, all, length, distinct, radices) }
   Split { stages: cover.stages, leftover_primes: factors(length / cover.length) }
 }

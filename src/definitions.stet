@@ -1,6 +1,8 @@
 // What the claims mean by a prime, and by a length that fits, written as a textbook would. Nothing
 // here is compiled, and nothing here may call the code that it's used to judge.
 
+import ./products { product }
+
 // Slow trial division.
 pub spec fn is_true_prime(n: Int) -> Bool {
   n >= 2 and every divisor in 2..n { n % divisor != 0 }
@@ -95,4 +97,34 @@ pub spec fn are_in_order(stages: [u64]) -> Bool {
   every j in 0..stages.size {
     every i in 0..j { stages[i] <= stages[j] }
   }
+}
+
+// Each is larger than the one before it.
+pub spec fn is_ascending(list: [u64]) -> Bool {
+  every j in 0..list.size {
+    every i in 0..j { list[i] < list[j] }
+  }
+}
+
+// Any list of stages at all, however long.
+pub spec data Choice { stages: List<u64> }
+
+// The stages are radices, and multiply to a divisor of the length.
+pub spec fn is_choice(stages: [u64], length: Int, radices: [u64]) -> Bool {
+  are_from(stages, radices) and product(stages) > 0 and length % product(stages) == 0
+}
+
+// The other stages don't cover more, or as much in fewer, or win a tie.
+pub spec fn is_as_good(stages: [u64], other: [u64]) -> Bool {
+  if product(stages) != product(other) { return product(stages) > product(other) }
+  if stages.size != other.size { return stages.size < other.size }
+  not are_in_order(other) or wins_tie(stages, other)
+}
+
+// Both lists are in order, and of one size. The first has the smaller largest stage, or else the
+// smaller second largest, and so on, or else they're the same.
+pub spec fn wins_tie(a: [u64], b: [u64]) -> Bool {
+  a_last = a.last() else return true
+  b_last = b.last() else return true
+  a_last < b_last or (a_last == b_last and wins_tie(a[..a.size - 1], b[..b.size - 1]))
 }

@@ -5,7 +5,7 @@
 
 part proofs/lengths
 
-import ./definitions { are_allowed, fits }
+import ./definitions { are_allowed, fits, is_ascending }
 import ./proofs/fitting
 
 // Returns the least length that fits and is n or more.

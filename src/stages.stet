@@ -2,7 +2,10 @@
 
 part proofs/stages
 
-import ./definitions { are_from, are_in_order }
+import ./definitions {
+  Choice, are_from, are_in_order, has_divisors_once, is_as_good, is_ascending, is_choice, wins_tie,
+}
+import ./proofs/divisibility
 import ./products { product }
 
 // Some stages, and the length that they multiply to.
@@ -15,16 +18,31 @@ pub data Cover { stages: List<u64>, length: u64 } where length > 0
 // so each is worked out from those before it.
 pub fn best_cover(divisors: [u64], radices: [u64]) -> Cover {
   require every radix in radices { radix >= 2 }
+  proved require is_ascending(radices)
   claim is_way(result.stages, result.length, radices)
   claim result.length == 1 or divisors.has(result.length)
+  claim if are_all_divisors(divisors) { is_best_cover(result, divisors, radices) }
 
   var best = Map<u64, List<u64>>(), greatest = Cover { stages: [], length: 1 }
   best[1] = []
-  for divisor in divisors {
+  for done, divisor in divisors {
     invariant has_ways(best, radices) and is_way(greatest.stages, greatest.length, radices)
     invariant greatest.length == 1 or divisors.has(greatest.length)
+    invariant best.get(1) is some(stages) and stages.is_empty()
+    invariant best.get(greatest.length) == greatest.stages
+    invariant every length: u64 {
+      if best.has(length) { length <= greatest.length }
+    } or not are_all_divisors(divisors)
 
-    if divisor > 1 and best_stages(divisor, radices, best) is some(stages) {
+    invariant greatest.length == 1 or divisors[..done].has(greatest.length)
+    invariant if are_all_divisors(divisors) {
+      every i in 0..done { is_best(best.get(divisors[i]), divisors[i], radices) }
+    }
+
+    found = best_stages(divisor, radices, best)
+    proof if are_all_divisors(divisors) { divisor_is_settled(found, divisors, done, radices, best) }
+    proof one_is_settled(radices)
+    if divisor > 1 and found is some(stages) {
       greatest = Cover { stages, length: divisor }
       best[divisor] = stages
     }
@@ -37,12 +55,19 @@ pub fn best_cover(divisors: [u64], radices: [u64]) -> Cover {
 // to the smaller radix.
 fn best_stages(length: u64, radices: [u64], best: Map<u64, List<u64>>) -> List<u64>? {
   require every radix in radices { radix >= 2 }
+  proved require is_ascending(radices)
   proved require has_ways(best, radices)
   claim if result is some(stages) { is_way(stages, length, radices) }
+  claim every radix in radices { beats_try(result, radix, length, best) }
 
   var chosen: List<u64>? = none
-  for radix in radices {
+  for done, radix in radices {
     invariant if chosen is some(stages) { is_way(stages, length, radices) }
+    invariant if chosen is some(stages) {
+      done > 0 and stages.size > 0 and stages[stages.size - 1] <= radices[done - 1]
+    }
+
+    invariant every i in 0..done { beats_try(chosen, radices[i], length, best) }
 
     if length % radix != 0 { continue }
     rest = best.get(length / radix) else continue

@@ -2,12 +2,6 @@
 
 part of lengths
 
-spec fn is_ascending(list: [u64]) -> Bool {
-  every j in 0..list.size {
-    every i in 0..j { list[i] < list[j] }
-  }
-}
-
 spec fn multiple_at(cursor: Cursor, found: [u64]) -> Int {
   require cursor.at < found.size
 
