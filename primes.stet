@@ -270,9 +270,19 @@ pub fn split(length: u64, radices: [u64]) -> Split fails BadRadix | Zero {
     }
   }
 
+  claim if succeeds and twelve_bases_suffice() {
+    result.leftover_primes.is_empty() == fits(length, radices)
+  }
+
   distinct = checked_radices(radices)
   all = divisors(length)
   cover = stages.best_cover(all, distinct)
-  proof if twelve_bases_suffice() { stages.cover_is_best(cover, all, length, distinct, radices) }
-  Split { stages: cover.stages, leftover_primes: factors(length / cover.length) }
+  proof if twelve_bases_suffice() {
+    stages.cover_is_best(cover, all, length, distinct, radices)
+    fitting.best_covers_what_fits(cover.stages, length, radices)
+  }
+
+  leftover_primes = factors(length / cover.length)
+  proof if not leftover_primes.is_empty() { products.prefix_grows(leftover_primes, 0) }
+  Split { stages: cover.stages, leftover_primes }
 }

@@ -1,6 +1,7 @@
 // Lemmas about the lengths that fit.
 
-import ../definitions { fits }
+import ../definitions { Choice, are_allowed, are_from, fits, is_as_good, is_choice }
+import ../products { product }
 import ./divisibility
 
 pub proof fn multiple_fits(length: Int, radix: u64, radices: [u64]) {
@@ -73,5 +74,45 @@ pub proof fn same_radices_fit(a: [u64], b: [u64]) {
   claim every length: u64 { fits(length, a) == fits(length, b) } by {
     if fits(length, a) { more_radices_fit(length, a, b) }
     if fits(length, b) { more_radices_fit(length, b, a) }
+  }
+}
+
+// Returns some stages that multiply to the length.
+spec fn stages_of(length: Int, radices: [u64]) -> [u64] {
+  require fits(length, radices)
+  claim are_from(result, radices) and product(result) == length
+  decreases length
+
+  if length == 1 { return [] }
+  radix = radices[last_used(length, radices)]
+  rest = stages_of(length / radix, radices)
+  proof products.product_of_push(rest, radix)
+  rest + [radix]
+}
+
+proof fn stages_fit(stages: [u64], radices: [u64]) {
+  require are_allowed(radices), are_from(stages, radices)
+  claim fits(product(stages), radices)
+  decreases stages.size
+
+  if stages.last() is some(last) {
+    spec rest = stages[..stages.size - 1]
+    stages_fit(rest, radices)
+    multiple_fits(product(rest), last, radices)
+  }
+}
+
+pub proof fn best_covers_what_fits(stages: [u64], length: u64, radices: [u64]) {
+  require length > 0, are_allowed(radices), is_choice(stages, length, radices)
+  require every other: Choice {
+    if is_choice(other.stages, length, radices) { is_as_good(stages, other.stages) }
+  }
+
+  claim (product(stages) == length) == fits(length, radices)
+
+  stages_fit(stages, radices)
+  if fits(length, radices) {
+    spec whole = Choice { stages: stages_of(length, radices) }
+    prove is_choice(whole.stages, length, radices)
   }
 }
