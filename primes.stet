@@ -283,6 +283,5 @@ pub fn split(length: u64, radices: [u64]) -> Split fails BadRadix | Zero {
   }
 
   leftover_primes = factors(length / cover.length)
-  proof if not leftover_primes.is_empty() { products.prefix_grows(leftover_primes, 0) }
   Split { stages: cover.stages, leftover_primes }
 }

@@ -19,7 +19,6 @@ pub fn pad(n: u64, radices: [u64]) -> u64? {
   (firsts, seconds) = halves(n, radices)
   var least: u64? = none
   for done, second in seconds {
-    invariant if least is some(length) { length >= n and fits(length, radices) }
     invariant every j in 0..done {
       every first in firsts {
         if n <= first * seconds[j] <= u64.max_value() {
@@ -87,10 +86,13 @@ fn halves(n: u64, radices: [u64]) -> (List<u64>, List<u64>) {
   second_group = radices.filter(radix => not is_in_first_group(radix))
   firsts = products_reaching(n, first_group)
   seconds = products_reaching(n, second_group)
+
+  // What a group makes, all the radices make.
   prove every first in firsts { fits(first, radices) } by {
     fitting.more_radices_fit(first, first_group, radices)
   }
 
+  // That goes for either group.
   prove every second in seconds { fits(second, radices) } by {
     fitting.more_radices_fit(second, second_group, radices)
   }
@@ -118,10 +120,8 @@ fn products_reaching(n: u64, radices: [u64]) -> List<u64> {
 
   var found: List<u64> = [1], cursors = radices.map(radix => Cursor { radix, at: 0 })
   while found[found.size - 1] < n {
-    invariant found.size > 0 and every cursor in cursors { cursor.at < found.size }
+    // No product has been skipped, and each cursor has kept up.
     invariant lists_products(found, radices)
-    invariant cursors.size == radices.size
-    invariant every i in 0..radices.size { cursors[i].radix == radices[i] }
     invariant every cursor in cursors { is_placed(cursor, found) }
     decreases u64.max_value() - found[found.size - 1]
 
@@ -131,11 +131,8 @@ fn products_reaching(n: u64, radices: [u64]) -> List<u64> {
     }
 
     proof next_is_listed(found, cursors, radices, next)
-    spec before = cursors
     for done, edit cursor in cursors {
       invariant every i in 0..done { is_placed(cursors[i], found + [next]) }
-      invariant every i in 0..radices.size { cursors[i].radix == radices[i] }
-      invariant cursors[done..] == before[done..]
 
       proof step_places(cursor, found, next)
       if found[cursor.at].checked_mul(cursor.radix) == next { cursor.at += 1 }

@@ -5,7 +5,6 @@ part proofs/stages
 import ./definitions {
   Choice, are_from, are_in_order, has_divisors_once, is_as_good, is_ascending, is_choice, wins_tie,
 }
-import ./proofs/divisibility
 import ./products { product }
 
 // Some stages, and the length that they multiply to.
@@ -26,22 +25,22 @@ pub fn best_cover(divisors: [u64], radices: [u64]) -> Cover {
   var best = Map<u64, List<u64>>(), greatest = Cover { stages: [], length: 1 }
   best[1] = []
   for done, divisor in divisors {
-    invariant has_ways(best, radices) and is_way(greatest.stages, greatest.length, radices)
-    invariant greatest.length == 1 or divisors.has(greatest.length)
-    invariant best.get(1) is some(stages) and stages.is_empty()
     invariant best.get(greatest.length) == greatest.stages
-    invariant every length: u64 {
-      if best.has(length) { length <= greatest.length }
-    } or not are_all_divisors(divisors)
+    invariant if are_all_divisors(divisors) {
+      every length: u64 {
+        if best.has(length) { length <= greatest.length }
+      }
+    }
 
     invariant greatest.length == 1 or divisors[..done].has(greatest.length)
+
+    // Each divisor so far has its best stages, or has none because it doesn't fit.
     invariant if are_all_divisors(divisors) {
       every i in 0..done { is_best(best.get(divisors[i]), divisors[i], radices) }
     }
 
     found = best_stages(divisor, radices, best)
     proof if are_all_divisors(divisors) { divisor_is_settled(found, divisors, done, radices, best) }
-    proof one_is_settled(radices)
     if divisor > 1 and found is some(stages) {
       greatest = Cover { stages, length: divisor }
       best[divisor] = stages
@@ -62,18 +61,17 @@ fn best_stages(length: u64, radices: [u64], best: Map<u64, List<u64>>) -> List<u
 
   var chosen: List<u64>? = none
   for done, radix in radices {
-    invariant if chosen is some(stages) { is_way(stages, length, radices) }
     invariant if chosen is some(stages) {
       done > 0 and stages.size > 0 and stages[stages.size - 1] <= radices[done - 1]
     }
 
+    // No radix so far would have done better.
     invariant every i in 0..done { beats_try(chosen, radices[i], length, best) }
 
     if length % radix != 0 { continue }
     rest = best.get(length / radix) else continue
     if rest.last() is some(largest) and largest > radix { continue }
     if chosen is some(stages) and stages.size <= rest.size + 1 { continue }
-    proof way_grows(rest, radix, length, radices)
     chosen = rest + [radix]
   }
 

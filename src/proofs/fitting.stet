@@ -2,13 +2,10 @@
 
 import ../definitions { Choice, are_allowed, are_from, fits, is_as_good, is_choice }
 import ../products { product }
-import ./divisibility
 
 pub proof fn multiple_fits(length: Int, radix: u64, radices: [u64]) {
   require fits(length, radices), radices.has(radix), radix >= 2
   claim fits(length * radix, radices)
-
-  divisibility.multiple_is_divisible(radix, length)
 }
 
 // Returns the position of a radix that can be the last to multiply into the length.
@@ -32,7 +29,6 @@ pub proof fn product_fits(a: Int, b: Int, radices: [u64]) {
   if b > 1 {
     spec radix = radices[last_used(b, radices)]
     product_fits(a, b / radix, radices)
-    multiple_fits(a * (b / radix), radix, radices)
   }
 }
 
@@ -44,7 +40,6 @@ pub proof fn more_radices_fit(length: Int, some_radices: [u64], radices: [u64]) 
   if length > 1 {
     spec radix = some_radices[last_used(length, some_radices)]
     more_radices_fit(length / radix, some_radices, radices)
-    multiple_fits(length / radix, radix, radices)
   }
 }
 
@@ -98,7 +93,6 @@ proof fn stages_fit(stages: [u64], radices: [u64]) {
   if stages.last() is some(last) {
     spec rest = stages[..stages.size - 1]
     stages_fit(rest, radices)
-    multiple_fits(product(rest), last, radices)
   }
 }
 

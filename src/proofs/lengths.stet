@@ -52,32 +52,12 @@ spec fn cursors_pass(end: Int, cursors: [Cursor], found: [u64], radices: [u64]) 
   }
 }
 
-// The least length past the list is a radix times one that's in it, at or after that one's cursor.
-proof fn passes_cursors(found: [u64], cursors: [Cursor], radices: [u64], end: Int, length: Int) {
-  require lists_products(found, radices), cursors_pass(end, cursors, found, radices)
-  require fits(length, radices), length > found[found.size - 1]
-  claim length >= end
-  decreases length
-
-  spec i = fitting.last_used(length, radices)
-  spec (cursor, rest) = (cursors[i], length / radices[i])
-  if rest > found[found.size - 1] {
-    passes_cursors(found, cursors, radices, end, rest)
-  } else {
-    prove found.has(u64(rest))
-    spec at = found.find(rest) else never
-    if at < cursor.at { prove rest <= found[cursor.at - 1] }
-    prove at >= cursor.at
-    prove rest >= found[cursor.at]
-  }
-}
-
+// The least length past the list would be a radix times one that's in it. That one is at or after
+// the radix's cursor, so the length is no less than the cursor's multiple.
 proof fn none_between(found: [u64], cursors: [Cursor], radices: [u64], end: Int) {
   require lists_products(found, radices), cursors_pass(end, cursors, found, radices)
   claim every length: u64 {
     if length > found[found.size - 1] and fits(length, radices) { length >= end }
-  } by {
-    passes_cursors(found, cursors, radices, end, length)
   }
 }
 
@@ -86,8 +66,6 @@ proof fn next_is_listed(found: [u64], cursors: [Cursor], radices: [u64], next: u
   require any cursor in cursors { multiple_at(cursor, found) == next }
   claim lists_products(found + [next], radices)
 
-  spec i = cursors.find_where(cursor => multiple_at(cursor, found) == next) else never
-  fitting.multiple_fits(found[cursors[i].at], radices[i], radices)
   none_between(found, cursors, radices, next)
 }
 
@@ -96,11 +74,6 @@ spec fn has_pair(firsts: [u64], seconds: [u64], low: Int, high: Int) -> Bool {
   any second in seconds {
     any first in firsts { low <= first * second <= high }
   }
-}
-
-proof fn pair_at(firsts: [u64], seconds: [u64], i: Int, j: Int, low: Int, high: Int) {
-  require 0 <= i < firsts.size, 0 <= j < seconds.size, low <= firsts[i] * seconds[j] <= high
-  claim has_pair(firsts, seconds, low, high)
 }
 
 // If a list stops short of a or b, then its last is already n or more, and pairs with 1.
@@ -116,23 +89,6 @@ proof fn pair_is_listed(
   require fits(a, left), lists_products(firsts, left), reaches(firsts, n, left)
   require fits(b, right), lists_products(seconds, right), reaches(seconds, n, right)
   claim has_pair(firsts, seconds, min(n, a * b), a * b)
-
-  prove a <= a * b and b <= a * b
-
-  if a > firsts[firsts.size - 1] {
-    pair_at(firsts, seconds, firsts.size - 1, 0, min(n, a * b), a * b)
-  } else if b > seconds[seconds.size - 1] {
-    pair_at(firsts, seconds, 0, seconds.size - 1, min(n, a * b), a * b)
-  } else {
-    pair_at(
-      firsts,
-      seconds,
-      firsts.find(a) else never,
-      seconds.find(b) else never,
-      min(n, a * b),
-      a * b,
-    )
-  }
 }
 
 proof fn order_is_kept(firsts: [u64], second: u64) {

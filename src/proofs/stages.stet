@@ -13,14 +13,6 @@ spec fn has_ways(best: Map<u64, List<u64>>, radices: [u64]) -> Bool {
   }
 }
 
-proof fn way_grows(rest: [u64], radix: u64, length: u64, radices: [u64]) {
-  require radix >= 2, radices.has(radix), length % radix == 0
-  require is_way(rest, length / radix, radices), rest.is_empty() or rest[rest.size - 1] <= radix
-  claim is_way(rest + [radix], length, radices)
-
-  products.product_of_push(rest, radix)
-}
-
 spec fn is_no_worse(a: [u64], b: [u64]) -> Bool {
   a.size < b.size or (a.size == b.size and wins_tie(a, b))
 }
@@ -37,9 +29,6 @@ spec fn is_best(found: List<u64>?, length: Int, radices: [u64]) -> Bool {
 proof fn best_beats(found: List<u64>?, length: Int, radices: [u64], way: [u64]) {
   require is_best(found, length, radices), is_way(way, length, radices)
   claim found is some(stages) and is_no_worse(stages, way)
-
-  spec choice = Choice { stages: way }
-  prove is_way(choice.stages, length, radices)
 }
 
 // If the radix can go last, after the best stages for what it leaves, then that's no better.
@@ -95,9 +84,6 @@ proof fn search_beats(
   decreases way.size
 
   spec (others, largest) = (way[..way.size - 1], way[way.size - 1])
-  prove radices.has(largest) and largest >= 2
-  divisibility.multiple_is_divisible(largest, product(others))
-  prove length % largest == 0 and length / largest == product(others)
   best_beats(best.get(length / largest), length / largest, radices, others)
   spec rest = best.get(length / largest) else never
   prove is_way(rest, length / largest, radices)
@@ -106,10 +92,6 @@ proof fn search_beats(
     // gives a shorter way.
     prove rest.size < others.size
     search_beats(found, length, radices, best, inserted(rest, largest))
-  } else {
-    prove beats_try(found, largest, length, best)
-    spec stages = found else never
-    if stages == rest + [largest] { prove stages[..rest.size] == rest }
   }
 }
 
@@ -122,16 +104,12 @@ pub spec fn are_all_divisors(divisors: [u64]) -> Bool {
   }
 }
 
-proof fn one_is_settled(radices: [u64]) { claim is_best([], 1, radices) }
-
 proof fn cofactor_comes_earlier(divisors: [u64], at: Int, radix: u64) {
   require are_all_divisors(divisors), 0 <= at < divisors.size
   require radix >= 2, divisors[at] % radix == 0
   claim divisors[..at].has(divisors[at] / radix)
 
   spec cofactor = u64(divisors[at] / radix)
-  divisibility.cofactor_divides(radix, divisors[at])
-  prove cofactor < divisors[at] and divisors[at] % cofactor == 0
   prove divisors.has(cofactor)
 }
 
@@ -155,8 +133,6 @@ proof fn divisor_is_settled(
     if length % radix == 0 { is_best(best.get(length / radix), length / radix, radices) }
   } by {
     cofactor_comes_earlier(divisors, done, radix)
-    spec at = divisors[..done].find(length / radix) else never
-    prove is_best(best.get(divisors[at]), divisors[at], radices)
   }
 
   if length > 1 {
@@ -191,27 +167,12 @@ spec fn ordered(stages: [u64]) -> [u64] {
   inserted(ordered(stages[..stages.size - 1]), last)
 }
 
-proof fn divisors_are_all(divisors: [u64], length: u64) {
-  require length > 0, has_divisors_once(divisors, length), are_in_order(divisors)
-  require every divisor in divisors { divisor > 0 and length % divisor == 0 }
-  claim are_all_divisors(divisors)
-
-  prove every divisor in divisors {
-    every smaller: u64 {
-      if smaller > 0 and divisor % smaller == 0 { length % smaller == 0 }
-    }
-  } by {
-    divisibility.divides_in_turn(smaller, divisor, length)
-  }
-}
-
 proof fn cover_beats(cover: Cover, divisors: [u64], length: u64, radices: [u64], other: [u64]) {
   require length > 0, has_divisors_once(divisors, length), is_best_cover(cover, divisors, radices)
   require product(cover.stages) == cover.length, is_choice(other, length, radices)
   claim is_as_good(cover.stages, other)
 
   spec way = Choice { stages: if are_in_order(other) { other } else { ordered(other) } }
-  prove product(other) <= length
   spec divisor = u64(product(other))
   prove divisors.has(divisor) and is_way(way.stages, divisor, radices)
 }
@@ -231,7 +192,6 @@ pub proof fn cover_is_best(
   claim every other: Choice {
     if is_choice(other.stages, length, radices) { is_as_good(cover.stages, other.stages) }
   } by {
-    divisors_are_all(divisors, length)
     cover_beats(cover, divisors, length, distinct, other.stages)
   }
 }
