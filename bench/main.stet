@@ -91,8 +91,12 @@ fn main() {
   tens = List.filled_by(1 << 15, mask => radices_in(u32(mask))).filter(list => list.size == 10)
   time_transforms("ten radices up to 16", [(1 << 32) - 1, 3_491_888_400, 3_632_428_800], tens)
 
-  // Every radix, and then with a quarter of them left out.
+  // Every radix, the primes alone, which take the most memory, and then with a quarter left out.
   most = numbers[..100].map(n => radices_in(u32.wrap(n | (n >> 32))))
   longest: List<u64> = [u64.max_value(), 18_401_055_938_125_660_800, 17_345_754_773_579_232_000]
-  time_transforms("any radices", longest, [radices_in(u32.max_value())] + most)
+  time_transforms(
+    "any radices",
+    longest,
+    [radices_in(u32.max_value()), primes.between(2, 32).list()] + most,
+  )
 }

@@ -17,6 +17,21 @@ fn compare_range(low: u64, high: u64) {
   check("the sieve's end at {high}", sieve.next() is none)
 }
 
+// The three calls have to agree: the nearest lengths on each side of n split with nothing left
+// over, and each is the other's neighbour.
+fn compare_transforms(n: u64, radices: [u64]) {
+  below = primes.trim(n, radices) else fail Mismatch { what: "trimming {n} with {radices}" }
+  above = primes.pad(n + 1, radices) else fail Mismatch { what: "padding {n} with {radices}" }
+  check("padding past {below} with {radices}", primes.pad(below + 1, radices) == above)
+  check("trimming short of {above} with {radices}", primes.trim(above - 1, radices) == below)
+  for length in [below, above] {
+    split = primes.split(length, radices)
+    var product: u64 = 1
+    for stage in split.stages { product *= stage }
+    check("splitting {length} with {radices}", product == length and split.leftover_primes == [])
+  }
+}
+
 fn main() {
   // This count is published (OEIS A006880).
   check("the primes below 10^9", primes.between(0, 1_000_000_000).count() == 50_847_534)
@@ -26,6 +41,13 @@ fn main() {
   compare_range(0, 10_000_000)
   compare_range(past_depth - 40_000_000, past_depth + 1_000_000)
   compare_range(u64.max_value() - 10_000_000, u64.max_value())
+
+  // The first length has the most divisors that fit, so it's among the slowest to split.
+  every_radix = List.filled_by(31, i => u64(i + 2))
+  for radices in [every_radix, primes.between(2, 32).list(), every_radix.filter(r => r > 16)] {
+    compare_transforms(17_345_754_773_579_232_000, radices)
+    compare_transforms(18_446_000_000_000_000_000, radices)
+  }
 
   // Rho is slowest on two primes of 32 bits.
   large = primes.between((1 << 32) - 1500, 1 << 32).list()

@@ -1,4 +1,5 @@
 import primes { BadRadix }
+import sim
 import ./plain
 import ./radices { Radix, every_radix, picked_by, usual }
 
@@ -59,4 +60,17 @@ test "numbers of every size get the nearest length that fits" (three: [Radix; 3]
     expect primes.pad(n, radices) == all.filter(length => length >= n).min()
     expect primes.trim(n, radices) == all.filter(length => length <= n).max()
   }
+}
+
+// Listing the products up to 2^64 would give the same answers, at many times the cost.
+test "padding or trimming a number below 2^32 takes under 400 kB" {
+  radices: List<u64> = [2, 3, 5, 6, 7, 9, 11, 12, 13, 16]
+  expect sim.bytes_allocated(() => { _ = primes.pad((1 << 32) - 1, radices) }) < 400_000
+  expect sim.bytes_allocated(() => { _ = primes.trim((1 << 32) - 1, radices) }) < 400_000
+}
+
+test "padding or trimming the largest number takes under 15 MB" {
+  set_time_limit(120s)
+  expect sim.bytes_allocated(() => { _ = primes.pad(top, every_radix) }) < 15_000_000
+  expect sim.bytes_allocated(() => { _ = primes.trim(top, every_radix) }) < 15_000_000
 }

@@ -1,4 +1,5 @@
 import primes { BadRadix, Zero }
+import sim
 import ./plain
 import ./radices { Radix, every_radix, picked_by, usual }
 
@@ -52,4 +53,10 @@ test "long lengths get the best of all choices" (five: [Radix; 5], picks: [u8; 1
   var length = u64(extra) + 1
   for pick in picks { length *= radices[pick % 5] }
   expect split(length, radices) == plain.split(length, radices)
+}
+
+// No other length below 2^32 has as many divisors that radices up to 16 can make.
+test "splitting a length below 2^32 takes under 1 MB" {
+  radices: List<u64> = [2, 3, 5, 6, 7, 9, 11, 12, 13, 16]
+  expect sim.bytes_allocated(() => { _ = primes.split(3_632_428_800, radices) }) < 1_000_000
 }
