@@ -178,14 +178,11 @@ pub fn totient(n: u64) -> u64 fails Zero {
 }
 
 // Returns each radix once, in ascending order.
-fn checked_radices(radices: [u64]) -> List<u64> fails BadRadix {
+fn checked_radices(radices: [u64]) -> List<stages.Radix> fails BadRadix {
   claim fails == not are_allowed(radices)
   claim if fails BadRadix { radix } { is_first_bad_radix(radix, radices) }
   claim if succeeds { are_allowed(result) and is_ascending(result) }
-  claim if succeeds {
-    every radix: u64 { result.has(radix) == radices.has(radix) }
-  }
-
+  claim if succeeds { are_from(result, radices) and are_from(radices, result) }
   claim if succeeds {
     every length: u64 { fits(length, result) == fits(length, radices) }
   }
@@ -194,7 +191,7 @@ fn checked_radices(radices: [u64]) -> List<u64> fails BadRadix {
     if radix < 2 or radix > 32 { fail BadRadix { radix } }
   }
 
-  var distinct = List<u64>()
+  var distinct = List<stages.Radix>()
   for radix in u64(2)..=32 {
     invariant is_ascending(distinct) and every earlier in distinct { earlier < radix }
 

@@ -7,6 +7,9 @@ import ./definitions {
 }
 import ./products { product }
 
+// The range is in the type, so that no caller has to prove that dividing by one is safe.
+pub type Radix = u64 where 2 <= it <= 32
+
 // Some stages, and the length that they multiply to.
 pub data Cover { stages: List<u64>, length: u64 } where length > 0
 
@@ -15,8 +18,7 @@ pub data Cover { stages: List<u64>, length: u64 } where length > 0
 //
 // Taking the largest stage off a divisor's best stages leaves the best ones for a smaller divisor,
 // so each is worked out from those before it.
-pub fn best_cover(divisors: [u64], radices: [u64]) -> Cover {
-  require every radix in radices { radix >= 2 }
+pub fn best_cover(divisors: [u64], radices: [Radix]) -> Cover {
   proved require is_ascending(radices)
   claim is_way(result.stages, result.length, radices)
   claim result.length == 1 or divisors.has(result.length)
@@ -52,8 +54,7 @@ pub fn best_cover(divisors: [u64], radices: [u64]) -> Cover {
 
 // Tries each radix as the largest stage. Only fewer stages displace an earlier try, so a tie goes
 // to the smaller radix.
-fn best_stages(length: u64, radices: [u64], best: Map<u64, List<u64>>) -> List<u64>? {
-  require every radix in radices { radix >= 2 }
+fn best_stages(length: u64, radices: [Radix], best: Map<u64, List<u64>>) -> List<u64>? {
   proved require is_ascending(radices)
   proved require has_ways(best, radices)
   claim if result is some(stages) { is_way(stages, length, radices) }
