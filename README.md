@@ -1,7 +1,7 @@
 # primes
 Exact primality testing, factorisation, divisors and totients for every `u64`, and a segmented sieve
-for the primes in a range. It's a Stet package. Add it to your project with
-`stet add PATH/TO/THIS/FOLDER local/primes`, and then:
+for the primes in a range. It also chooses a transform's length, and splits it into stages. It's a
+Stet package. Add it to your project with `stet add PATH/TO/THIS/FOLDER local/primes`, and then:
 
 ```stet
 import local/primes
@@ -13,6 +13,13 @@ fn main() {
 
   if primes.at_least(1000) is some(capacity) { Console.print("{capacity}") }  // 1009
   for prime in primes.between(89, 101) { Console.print("{prime}") }  // 89, 97 and 101
+
+  radices: List<u64> = [2, 3, 4, 5, 7, 8]
+  Console.print("{primes.trim(10_007, radices) == 10_000}")  // true
+  if primes.pad(10_007, radices) is some(length) {
+    split = primes.split(length, radices)
+    Console.print("{length} {split.stages} {split.leftover_primes}")  // 10080 [3, 3, 4, 5, 7, 8] []
+  }
 }
 ```
 
@@ -36,6 +43,26 @@ A program under `must not panic` can use every call, apart from a range's `count
 is std's. One under `must terminate` can't loop over a range. For a `claim terminates` on such a
 loop, give it the `decreases` that proved.stet does.
 
+## Transform lengths
+A transform's *radices* are the sizes of stage that it has code for. Each is from 2 to 32, and
+needn't be prime. Their order and repeats make no difference, and there may be none. A length *fits*
+if it's a product of the radices, each used any number of times. One always fits, and zero never
+does. With radices 4 and 6, 24 fits and 12 doesn't.
+
+| Call | What it returns |
+|-|-|
+| `pad(n, radices)` | The least length that fits and is n or more. It's none if no `u64` is one. |
+| `trim(n, radices)` | The greatest length that fits and is n or less. It's none for zero. |
+| `split(length, radices)` | `Split { stages, leftover_primes }`, both in ascending order. |
+
+The stages are radices, and multiply to the greatest divisor of the length that fits. They're as few
+as possible. A tie goes to the way whose largest stage is smallest, then its second largest, and so
+on. The leftover primes are the prime factors of the rest of the length, with repeats, so there are
+none exactly when it fits.
+
+Given any other radix, all three calls fail with `BadRadix { radix }`, which has the first one, even
+if the number is 0. Otherwise `split` fails with `Zero` if the length is 0.
+
 ## How it works, and how fast
 Primality is Miller-Rabin with the first twelve primes as bases. Factoring is trial division below
 1024 and then Pollard's rho, with a fixed series of retries. It never uses random numbers.
@@ -43,6 +70,9 @@ Primality is Miller-Rabin with the first twelve primes as bases. Factoring is tr
 The sieve finds primes as you ask for them, so `between(n, u64.max_value())` is cheap to start. It
 holds at most a 1 MB segment and a 2.2 MB table of the primes below 2^26. Above 2^52, and in ranges
 too narrow to repay a full sieve, Miller-Rabin decides on the numbers that the sieve leaves.
+
+`pad` and `trim` list the products of two groups of the radices, and search for the nearest pair.
+`split` works out the best stages for each of the length's divisors, from the smallest up.
 
 These times are from bench/main.stet, on one core of a Xeon server.
 
@@ -53,11 +83,18 @@ These times are from bench/main.stet, on one core of a Xeon server.
 | `divisors` of the number that has the most, 184,320 | 11 ms |
 | A range of 10^9 numbers, starting at 0, 10^12 or 10^15 | 0.7 s, 1 s, 3.6 s |
 | The last 10^8 numbers below 2^64 | 7.6 s |
+| The slowest `pad` or `trim`, and `split`, for ten radices up to 16 and a number below 2^32 | 1.5 ms, 0.9 ms |
+| The slowest `pad` or `trim`, and `split`, that was found for any radices and any number | 60 ms, 180 ms |
+
+The last row also takes in a search by hand among the lengths with the most divisors. The most
+memory that a whole process took there was 4.3 MB for `pad` or `trim`, and 45 MB for `split`, with
+the primes up to 31 as its radices.
 
 ## What's proved
 One fact is taken from the literature: no composite below 2^64 passes Miller-Rabin for the first
 twelve primes (Sorenson and Webster, 2017). A claim that needs it has it as a condition, named
-`twelve_bases_suffice`. src/definitions.stet has that, and what the claims mean by a prime.
+`twelve_bases_suffice`. src/definitions.stet has that, and what the claims mean by a prime and
+by a length that fits.
 
 For every input, without that fact:
 - Nothing overflows, divides by zero or reads out of range, and every call ends, as does a `for`
@@ -74,12 +111,21 @@ For every input, without that fact:
   and is accepted by `is_prime`, and once it has ended it stays ended. This is proved of `next` and
   of a `for` loop, and `list()` and `count()` are std's.
 - Between calls, a range's two bitmaps hold no more than 4 MB, however high or wide it is.
+- `pad`, `trim` and `split` refuse a list exactly when it has a bad radix, and give the first one.
+  The only other refusal is `split`'s, of zero.
+- A padded or trimmed length fits and is on the right side of n, and none nearer on that side fits.
+  The answer is none only if no `u64` on that side fits.
+- A split's stages and leftover primes multiply back to the length, and each list is in ascending
+  order. Every stage is one of the radices, and every leftover is accepted by `is_prime`.
 
 For every input, given that fact:
 - `is_prime` agrees with trial division. So the nearest primes and all factors are prime, and a
   range gives nothing but its primes.
 - `divisors` has every divisor, once each.
 - `totient` is the count of the numbers from 1 to n that share no factor with n.
+- A split's leftovers are prime, and there are none exactly when the length fits.
+- No choice of the radices covers more of the length than a split's stages, or covers as much in
+  fewer, or beats them in a tie.
 
 ## What's only tested
 - **That twelve bases are enough.** `is_prime` is compared with trial division, and tried on strong
@@ -92,3 +138,6 @@ For every input, given that fact:
   its retries failed, trial division would finish the job. No input is known to need that.
 - **That a range is cheap to start.** Tests count under 4 kB allocated for the first prime of a
   range that's too wide to finish. The times above are only measured.
+- **That `pad`, `trim` and `split` are quick and small.** Tests count what they allocate on hard
+  inputs: under 1 MB below 2^32, and under 15 MB to pad or trim the largest number. Their times, and
+  `split`'s worst memory, are only measured.
