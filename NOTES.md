@@ -17,8 +17,13 @@ None.
 8. My stages and leftover primes together multiply back to my length. Every stage is one of my
    radices, and every leftover is prime.
 9. No choice of my radices covers more of my length, or covers as much in fewer stages.
+10. When I pad to an even length, the length that I get is even, and is my number or more.
+11. Where ordinary padding is already even, padding to an even length gives just the same length.
 
 ## Other rules
 - A range that has ended stays ended: `next` keeps returning none.
-- Padding, trimming and splitting take a few milliseconds at most, for up to ten radices, none above
-  16, and a number below 2^32. They take about a second at most for any radices and any number.
+- Padding to an even length gives the least even one that fits. It gives none, and isn't refused, if
+  there's no such `u64`: when no radix is even, or the next even length is past the top of the range.
+- Padding of either kind, trimming and splitting take a few milliseconds at most, for up to ten
+  radices, none above 16, and a number below 2^32. They take about a second at most for any radices
+  and any number.
