@@ -17,6 +17,18 @@ pub fn pad(n: u64, radices: [u64]) -> u64? {
   }
 
   (firsts, seconds) = halves(n, radices)
+  proof pairs_fit(firsts, seconds, radices)
+  least_pair(n, firsts, seconds)
+}
+
+// Returns the least u64 that's n or more, and is one of the firsts times one of the seconds.
+fn least_pair(n: u64, firsts: [u64], seconds: [u64]) -> u64? {
+  proved require is_ascending(firsts)
+  claim if result is some(length) { length >= n and has_pair(firsts, seconds, length, length) }
+  claim every other: u64 {
+    if has_pair(firsts, seconds, n, other) { result is some(length) and length <= other }
+  }
+
   var least: u64? = none
   for done, second in seconds {
     invariant every j in 0..done {
@@ -30,7 +42,6 @@ pub fn pad(n: u64, radices: [u64]) -> u64? {
     at = firsts.partition_point(first => first.checked_mul(second) is some(length) and length < n)
     proof order_is_kept(firsts, second)
     if at < firsts.size and firsts[at].checked_mul(second) is some(length) {
-      proof fitting.product_fits(firsts[at], second, radices)
       least = min(least else length, length)
     }
   }

@@ -76,6 +76,20 @@ spec fn has_pair(firsts: [u64], seconds: [u64], low: Int, high: Int) -> Bool {
   }
 }
 
+proof fn pairs_fit(firsts: [u64], seconds: [u64], radices: [u64]) {
+  require every first in firsts { fits(first, radices) }
+  require every second in seconds { fits(second, radices) }
+  claim every length: u64 {
+    if has_pair(firsts, seconds, length, length) { fits(length, radices) }
+  }
+
+  prove every second in seconds {
+    every first in firsts { fits(first * second, radices) }
+  } by {
+    fitting.product_fits(first, second, radices)
+  }
+}
+
 // If a list stops short of a or b, then its last is already n or more, and pairs with 1.
 proof fn pair_is_listed(
   a: u64,
