@@ -219,6 +219,12 @@ pub fn pad(n: u64, radices: [u64]) -> u64? fails BadRadix {
   lengths.pad(n, checked_radices(radices))
 }
 
+// Returns the least even length that fits, as `pad` means it, and is n or more, as for a transform
+// of real samples. There's none if no radix is even, or if that length is too large for a u64.
+pub fn pad_even(n: u64, radices: [u64]) -> u64? fails BadRadix {
+  lengths.pad_even(n, checked_radices(radices))
+}
+
 // Returns the greatest length that fits, as `pad` means it, and is n or less. There's none for
 // zero.
 pub fn trim(n: u64, radices: [u64]) -> u64? fails BadRadix {

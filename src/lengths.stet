@@ -7,6 +7,7 @@ part proofs/lengths
 
 import ./definitions { are_allowed, fits, is_ascending }
 import ./proofs/fitting
+import ./stages { Radix }
 
 // Returns the least length that fits and is n or more.
 pub fn pad(n: u64, radices: [u64]) -> u64? {
@@ -19,6 +20,22 @@ pub fn pad(n: u64, radices: [u64]) -> u64? {
   (firsts, seconds) = halves(n, radices)
   proof pairs_fit(firsts, seconds, radices)
   least_pair(n, firsts, seconds)
+}
+
+// Returns the least even length that fits and is n or more. Each even length is an even radix times
+// a length that fits, so this pads what each even radix leaves of n, from the same two lists.
+pub fn pad_even(n: u64, radices: [Radix]) -> u64? {
+  proved require are_allowed(radices)
+
+  (firsts, seconds) = halves(n, radices)
+  var least: u64? = none
+  for radix in radices {
+    if radix % 2 == 1 { continue }
+    rest = least_pair(n.ceil_div(radix), firsts, seconds) else continue
+    if rest.checked_mul(radix) is some(length) { least = min(least else length, length) }
+  }
+
+  least
 }
 
 // Returns the least u64 that's n or more, and is one of the firsts times one of the seconds.
