@@ -50,6 +50,10 @@ fn time_transforms(label: Str, inputs: [u64], lists: [List<u64>]) {
     Int(primes.pad(n, radices) is none) catch _ { panic("no radix is bad") }
   })
 
+  time_slowest("pad_even, {label}", inputs, lists, (n, radices) => {
+    Int(primes.pad_even(n, radices) is none) catch _ { panic("no radix is bad") }
+  })
+
   time_slowest("trim, {label}", inputs, lists, (n, radices) => {
     Int(primes.trim(n, radices) is none) catch _ { panic("no radix is bad") }
   })

@@ -32,6 +32,13 @@ fn compare_transforms(n: u64, radices: [u64]) {
   }
 }
 
+// Compares `pad_even` with a hunt by hand, which pads again past each odd length.
+fn compare_even(n: u64, radices: [u64]) {
+  var hunted = primes.pad(n, radices)
+  while hunted is some(length) and length % 2 == 1 { hunted = primes.pad(length + 1, radices) }
+  check("padding {n} to an even length with {radices}", primes.pad_even(n, radices) == hunted)
+}
+
 fn main() {
   // This count is published (OEIS A006880).
   check("the primes below 10^9", primes.between(0, 1_000_000_000).count() == 50_847_534)
@@ -47,6 +54,9 @@ fn main() {
   for radices in [every_radix, primes.between(2, 32).list(), every_radix.filter(r => r > 16)] {
     compare_transforms(17_345_754_773_579_232_000, radices)
     compare_transforms(18_446_000_000_000_000_000, radices)
+    compare_even(18_446_000_000_000_000_000, radices)
+    compare_even(u64(27).pow(13), radices)  // This fits each list, and is odd.
+    compare_even(u64.max_value(), radices)
   }
 
   // Rho is slowest on two primes of 32 bits.
