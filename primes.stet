@@ -222,6 +222,24 @@ pub fn pad(n: u64, radices: [u64]) -> u64? fails BadRadix {
 // Returns the least even length that fits, as `pad` means it, and is n or more, as for a transform
 // of real samples. There's none if no radix is even, or if that length is too large for a u64.
 pub fn pad_even(n: u64, radices: [u64]) -> u64? fails BadRadix {
+  claim terminates
+  claim fails == not are_allowed(radices)
+  claim if fails BadRadix { radix } { is_first_bad_radix(radix, radices) }
+  claim if succeeds and result is some(length) {
+    length >= n and length % 2 == 0 and fits(length, radices)
+  }
+
+  claim if succeeds {
+    every other: u64 {
+      if other >= n and other % 2 == 0 and fits(other, radices) {
+        result is some(length) and length <= other
+      }
+    }
+  }
+
+  // Asking for an even length never changes one that was even already.
+  claim if succeeds and pad(n, radices) is some(padded) and padded % 2 == 0 { result == padded }
+
   lengths.pad_even(n, checked_radices(radices))
 }
 

@@ -26,13 +26,35 @@ pub fn pad(n: u64, radices: [u64]) -> u64? {
 // a length that fits, so this pads what each even radix leaves of n, from the same two lists.
 pub fn pad_even(n: u64, radices: [Radix]) -> u64? {
   proved require are_allowed(radices)
+  claim if result is some(length) { length >= n and length % 2 == 0 and fits(length, radices) }
+  claim every other: u64 {
+    if other >= n and other % 2 == 0 and fits(other, radices) {
+      result is some(length) and length <= other
+    }
+  }
 
   (firsts, seconds) = halves(n, radices)
   var least: u64? = none
-  for radix in radices {
+  for done, radix in radices {
+    invariant if least is some(length) { length >= n and length % 2 == 0 and fits(length, radices) }
+    invariant every j in 0..done {
+      if radices[j] % 2 == 0 { beats_multiples(least, radices[j], n, radices) }
+    }
+
     if radix % 2 == 1 { continue }
     rest = least_pair(n.ceil_div(radix), firsts, seconds) else continue
+    proof pairs_fit(firsts, seconds, radices)
+    proof fitting.multiple_fits(rest, radix, radices)
     if rest.checked_mul(radix) is some(length) { least = min(least else length, length) }
+  }
+
+  prove every other: u64 {
+    if other >= n and other % 2 == 0 and fits(other, radices) {
+      least is some(length) and length <= other
+    }
+  } by {
+    spec (at, rest) = fitting.even_stage(other, radices)
+    prove n <= u64(rest) * radices[at]
   }
 
   least

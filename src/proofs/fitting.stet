@@ -64,6 +64,25 @@ pub spec fn parts(length: Int, radices: [u64], left: [u64], right: [u64]) -> (In
   }
 }
 
+// Odd radices make only odd lengths. So an even length has an even radix, and this returns that
+// one's position and the rest of the length.
+pub spec fn even_stage(length: Int, radices: [u64]) -> (Int, Int) {
+  opaque
+
+  require fits(length, radices), length % 2 == 0
+  claim 0 <= result.0 < radices.size and radices[result.0] % 2 == 0
+  claim 1 <= result.1 <= length and fits(result.1, radices)
+  claim result.1 * radices[result.0] == length
+  decreases length
+
+  last = last_used(length, radices)
+  radix = radices[last]
+  if radix % 2 == 0 { return (last, length / radix) }
+  (at, rest) = even_stage(length / radix, radices)
+  proof multiple_fits(rest, radix, radices)
+  (at, rest * radix)
+}
+
 pub proof fn same_radices_fit(a: [u64], b: [u64]) {
   require every radix: u64 { a.has(radix) == b.has(radix) }
   claim every length: u64 { fits(length, a) == fits(length, b) } by {

@@ -1,4 +1,4 @@
-// Why `pad` and `trim` miss no length.
+// Why `pad`, `pad_even` and `trim` miss no length.
 
 part of lengths
 
@@ -109,5 +109,14 @@ proof fn order_is_kept(firsts: [u64], second: u64) {
   require is_ascending(firsts)
   claim every j in 0..firsts.size {
     every i in 0..j { firsts[i] * second <= firsts[j] * second }
+  }
+}
+
+// No u64 from n on that's the radix times a length that fits is less than `least`.
+spec fn beats_multiples(least: u64?, radix: u64, n: u64, radices: [u64]) -> Bool {
+  every rest: u64 {
+    if fits(rest, radices) and n <= rest * radix <= u64.max_value() {
+      least is some(length) and length <= rest * radix
+    }
   }
 }
