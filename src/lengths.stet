@@ -79,6 +79,8 @@ fn least_pair(n: u64, firsts: [u64], seconds: [u64]) -> u64? {
     }
 
     at = firsts.partition_point(first => first.checked_mul(second) is some(length) and length < n)
+
+    // The products are in order as the firsts are, so the search finds the least.
     proof order_is_kept(firsts, second)
     if at < firsts.size and firsts[at].checked_mul(second) is some(length) {
       least = min(least else length, length)
