@@ -20,6 +20,9 @@ fn main() {
     split = primes.split(length, radices)
     Console.print("{length} {split.stages} {split.leftover_primes}")  // 10080 [3, 3, 4, 5, 7, 8] []
   }
+
+  // Real samples are taken in pairs, and `pad` would give 11025 here.
+  if primes.pad_even(11_000, radices) is some(length) { Console.print("{length}") }  // 11200
 }
 ```
 
@@ -52,6 +55,7 @@ does. With radices 4 and 6, 24 fits and 12 doesn't.
 | Call | What it returns |
 |-|-|
 | `pad(n, radices)` | The least length that fits and is n or more. It's none if no `u64` is one. |
+| `pad_even(n, radices)` | The least even length that fits and is n or more, so it's `pad`'s whenever that's even. It's none if no `u64` is one, as when no radix is even. |
 | `trim(n, radices)` | The greatest length that fits and is n or less. It's none for zero. |
 | `split(length, radices)` | `Split { stages, leftover_primes }`, both in ascending order. |
 
@@ -60,7 +64,7 @@ as possible. A tie goes to the way whose largest stage is smallest, then its sec
 on. The leftover primes are the prime factors of the rest of the length, with repeats, so there are
 none exactly when it fits.
 
-Given any other radix, all three calls fail with `BadRadix { radix }`, which has the first one, even
+Given any other radix, all four calls fail with `BadRadix { radix }`, which has the first one, even
 if the number is 0. Otherwise `split` fails with `Zero` if the length is 0.
 
 ## How it works, and how fast
@@ -72,6 +76,7 @@ holds at most a 1 MB segment and a 2.2 MB table of the primes below 2^26. Above 
 too narrow to repay a full sieve, Miller-Rabin decides on the numbers that the sieve leaves.
 
 `pad` and `trim` list the products of two groups of the radices, and search for the nearest pair.
+`pad_even` makes the same lists, and searches them once for each even radix.
 `split` works out the best stages for each of the length's divisors, from the smallest up.
 
 These times are from bench/main.stet, on one core of a Xeon server.
@@ -85,10 +90,11 @@ These times are from bench/main.stet, on one core of a Xeon server.
 | The last 10^8 numbers below 2^64 | 7.6 s |
 | The slowest `pad` or `trim`, and `split`, for ten radices up to 16 and a number below 2^32 | 1.5 ms, 0.9 ms |
 | The slowest `pad` or `trim`, and `split`, that was found for any radices and any number | 60 ms, 180 ms |
+| The slowest `pad_even` that was found in each of those two cases | 1.8 ms, 150 ms |
 
-The last row also takes in a search by hand among the lengths with the most divisors. The most
-memory that a whole process took there was 4.3 MB for `pad` or `trim`, and 45 MB for `split`, with
-the primes up to 31 as its radices.
+The times for any radices also take in a search by hand among the lengths with the most divisors.
+The most memory that a whole process took there was 4.3 MB for `pad`, `pad_even` or `trim`, and
+45 MB for `split`, with the primes up to 31 as its radices.
 
 ## What's proved
 One fact is taken from the literature: no composite below 2^64 passes Miller-Rabin for the first
@@ -111,10 +117,12 @@ For every input, without that fact:
   and is accepted by `is_prime`, and once it has ended it stays ended. This is proved of `next` and
   of a `for` loop, and `list()` and `count()` are std's.
 - Between calls, a range's two bitmaps hold no more than 4 MB, however high or wide it is.
-- `pad`, `trim` and `split` refuse a list exactly when it has a bad radix, and give the first one.
-  The only other refusal is `split`'s, of zero.
-- A padded or trimmed length fits and is on the right side of n, and none nearer on that side fits.
-  The answer is none only if no `u64` on that side fits.
+- `pad`, `pad_even`, `trim` and `split` refuse a list exactly when it has a bad radix, and give the
+  first one. The only other refusal is `split`'s, of zero.
+- A length from `pad` or `trim` fits and is on the right side of n, and none nearer on that side
+  fits. The answer is none only if no `u64` on that side fits.
+- A length from `pad_even` is even, fits and is n or more, and it's the least such length. The
+  answer is none only if no `u64` is one. Where `pad` gives an even length, it gives the same one.
 - A split's stages and leftover primes multiply back to the length, and each list is in ascending
   order. Every stage is one of the radices, and every leftover is accepted by `is_prime`.
 
@@ -138,6 +146,6 @@ For every input, given that fact:
   its retries failed, trial division would finish the job. No input is known to need that.
 - **That a range is cheap to start.** Tests count under 4 kB allocated for the first prime of a
   range that's too wide to finish. The times above are only measured.
-- **That `pad`, `trim` and `split` are quick and small.** Tests count what they allocate on hard
-  inputs: under 1 MB below 2^32, and under 15 MB to pad or trim the largest number. Their times, and
-  `split`'s worst memory, are only measured.
+- **That `pad`, `pad_even`, `trim` and `split` are quick and small.** Tests count what they allocate
+  on hard inputs: under 1 MB below 2^32, and under 15 MB to pad the largest number either way, or
+  trim it. Their times, and `split`'s worst memory, are only measured.
