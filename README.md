@@ -104,7 +104,7 @@ by a length that fits.
 
 For every input, without that fact:
 - Nothing overflows, divides by zero or reads out of range, and every call ends, as does a `for`
-  loop over a whole range.
+  loop over a whole range. How soon isn't proved, and the widest ranges would take centuries.
 - `is_prime` gives exactly the verdict of Miller-Rabin with all twelve bases, and accepts every
   prime.
 - `at_least` and `at_most` return the nearest number that `is_prime` accepts, and none only if
@@ -113,10 +113,11 @@ For every input, without that fact:
   accepted by `is_prime`. `prime_powers` has the same ones, each once and in order, with its count.
 - Zero is refused by `factors`, `prime_powers`, `divisors` and `totient`, and nothing else is.
 - Each number that `divisors` returns divides n, and they're sorted. A totient is from 1 to n.
-- A range gives every prime in it, once and in ascending order. All that it gives is in the range
-  and is accepted by `is_prime`, and once it has ended it stays ended. This is proved of `next` and
-  of a `for` loop, and `list()` and `count()` are std's.
-- Between calls, a range's two bitmaps hold no more than 4 MB, however high or wide it is.
+- A range gives every prime in it, once and in ascending order. Each number that it gives is in the
+  range and is accepted by `is_prime`. Once it has ended, it stays ended. The proofs cover `next` and
+  a `for` loop, but not the methods that Stet's standard library adds, such as `list()` and `count()`.
+- Between calls, a range's segment and its table of primes hold no more than 4 MB together, however
+  high or wide it is. The primes that you keep are extra: `list()` takes 400 MB for those below 10^9.
 - `pad`, `pad_even`, `trim` and `split` refuse a list exactly when it has a bad radix, and give the
   first one. The only other refusal is `split`'s, of zero.
 - A length from `pad` or `trim` fits and is on the right side of n, and none nearer on that side
@@ -132,8 +133,8 @@ For every input, given that fact:
 - `divisors` has every divisor, once each.
 - `totient` is the count of the numbers from 1 to n that share no factor with n.
 - A split's leftovers are prime, and there are none exactly when the length fits.
-- No choice of the radices covers more of the length than a split's stages, or covers as much in
-  fewer, or beats them in a tie.
+- A split's stages multiply to the greatest divisor of the length that fits. They're as few as
+  possible, and a tie is settled as "Transform lengths" says.
 
 ## What's only tested
 - **That twelve bases are enough.** `is_prime` is compared with trial division, and tried on strong
@@ -142,7 +143,7 @@ For every input, given that fact:
 - **The rest of a range's memory,** such as the spare room in its lists. At the real settings, tests
   count under 5 MB allocated for the primes up to 500,000,000, and for the largest segment with the
   deepest table.
-- **That rho is quick.** Its walks only propose a divisor, which is checked on every call. If all of
+- **That factoring is quick.** Rho only proposes a divisor, which is checked on every call. If all of
   its retries failed, trial division would finish the job. No input is known to need that.
 - **That a range is cheap to start.** Tests count under 4 kB allocated for the first prime of a
   range that's too wide to finish. The times above are only measured.
