@@ -63,3 +63,23 @@ test "the first prime of a wide range takes under 4 kB, at any height" {
   expect first == primes.at_least(low)
   expect allocated < 4000
 }
+
+test "the widest range says at once what it has, and its last prime" {
+  range = primes.between(0, top)
+  expect (copy range).has(2) and (copy range).has(18_446_744_073_709_551_557)
+  expect (copy range).last() == 18_446_744_073_709_551_557
+  for n in [u64(0), 1, 4, 3_825_123_056_546_413_051, top] { expect not (copy range).has(n) }
+}
+
+test "a wide range has no prime past its end" {
+  expect primes.between(0, 10_000_000_000).last() == 9_999_999_967
+  expect not primes.between(0, 10_000_000_000).has(10_000_000_019)
+  expect primes.between(0, 18_446_744_073_709_551_556).last() == 18_446_744_073_709_551_533
+}
+
+test "a wide range no longer has the primes that were taken" {
+  var range = primes.between(0, top)
+  for _ in 0..5 { _ = range.next() }
+  expect (copy range).has(13) and not (copy range).has(2) and not (copy range).has(11)
+  expect (copy range).last() == 18_446_744_073_709_551_557
+}
