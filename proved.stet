@@ -45,3 +45,10 @@ pub fn part_way_through(low: u64, high: u64, calls: u64) -> primes.Primes {
 
   range
 }
+
+// Sieving takes memory, so a question that allocates nothing can't be going through the range.
+pub fn ask(low: u64, high: u64, n: u64) -> (Bool, u64?) {
+  claim never allocates
+
+  (primes.between(low, high).has(n), primes.between(low, high).last())
+}

@@ -83,3 +83,18 @@ test "a wide range no longer has the primes that were taken" {
   expect (copy range).has(13) and not (copy range).has(2) and not (copy range).has(11)
   expect (copy range).last() == 18_446_744_073_709_551_557
 }
+
+test "any range answers at once, wherever it has got to" (ends: (u64, u64), taken: u8, seed: u64) {
+  low = each(ends.0, ~ends.0)
+  high = each(ends.1, ~ends.1)
+  var range = primes.between(low, high), latest: u64 = 0
+  for _ in 0..taken { latest = range.next() else latest }
+
+  greatest = primes.at_most(high) else 0
+  expect (copy range).last() == if greatest >= low and greatest > latest { greatest } else { none }
+  for near in [low, high, latest, latest + 1, seed, ~seed] {
+    for n in [near, primes.at_most(near) else near, primes.at_least(near) else near] {
+      expect (copy range).has(n) == (low <= n <= high and n > latest and primes.is_prime(n))
+    }
+  }
+}
