@@ -19,9 +19,13 @@ None.
 9. No choice of my radices covers more of my length, or covers as much in fewer stages.
 10. When I pad to an even length, the length that I get is even, and is my number or more.
 11. Where ordinary padding is already even, padding to an even length gives just the same length.
+12. What a range says that it has, its last prime and its count always agree with the primes that it
+    would go on to give.
+13. Asking whether a range has a number, or for its last prime, is quick however wide the range is.
 
 ## Other rules
 - A range that has ended stays ended: `next` keeps returning none.
+- A range's `has` and `last` take a few milliseconds at most.
 - Padding to an even length gives the least even one that fits. It gives none, and isn't refused, if
   there's no such `u64`: when no radix is even, or the next even length is past the top of the range.
 - Padding of either kind, trimming and splitting take a few milliseconds at most, for up to ten

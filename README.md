@@ -39,8 +39,10 @@ fn main() {
 Everything comes in ascending order. The last four calls fail with `Zero` if n is 0.
 demo/main.stet is a longer example.
 
-A range's `has`, `last` and other methods go through its primes one by one, so ask `is_prime` or
-`at_most` about a wide one.
+A range's `has(n)` and `last()` answer at once, however high or wide it is. They speak only of the
+primes that it has still to give, and don't advance it. Its other methods, such as `count()`, go
+through its primes one by one. So do `has` and `last` in code that's generic over `Iterator`, since
+that always gets std's versions.
 
 A program under `must not panic` can use every call, apart from a range's `count()`, whose counter
 is std's. One under `must terminate` can't loop over a range. For a `claim terminates` on such a

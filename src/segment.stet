@@ -42,8 +42,8 @@ pub type Segment {
   first_turn: Turn = 0,
   bytes: List<u8> = [],
 }
-  claim if @low <= @high {
-    @first_turn == @low / turn_size and @bytes.size == @high / turn_size - @first_turn + 1 + padding
+  where if low <= high {
+    first_turn == low / turn_size and bytes.size == high / turn_size - first_turn + 1 + padding
   }
 
 // Whether n is in the range, and hasn't been crossed off.
@@ -131,6 +131,16 @@ pub inline fn Segment.next(self, edit cursor: Int) -> u64? {
   }
 
   none
+}
+
+// Whether `next` would still come to n, from this cursor. It only reads n's own bit.
+pub fn Segment.will_give(self, cursor: Int, n: u64) -> Bool {
+  claim result == @has_ahead(cursor, n)
+
+  if n < @low or n > @high { return false }
+  spoke = spokes.find(u8(n % turn_size)) else return false
+  turn = Int(n / turn_size) - @first_turn
+  8 * turn + spoke >= cursor and (@bytes[turn] >> spoke) & 1 == 1
 }
 
 // Whether crossing off a prime in the turns from..to removes n. Any multiple in the same turn as

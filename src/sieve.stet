@@ -50,6 +50,9 @@ pub type Primes {
     if @segment.has(n) and n <= @certain_to { is_true_prime(n) }
   }
   claim every n: u64 {
+    if @segment.has(n) { n <= @high }
+  }
+  claim every n: u64 {
     if @segment.has(n) and @low is some(start) { n < start }
   }
 
@@ -126,6 +129,34 @@ pub Primes is Iterator {
       }
     }
   }
+}
+
+// Whether x is one of the primes that it has still to give. This and `last` take the place of
+// Iterator's methods, which would go through every prime. A caller may pass `x` by that name.
+pub fn Primes.has(self, x: u64) -> Bool {
+  claim terminates
+  claim result == (@awaits(x) and is_probable_prime(x))
+
+  is_unsieved = @low is some(start) and start <= x <= @high
+  (is_unsieved or @segment.will_give(@cursor, x)) and primality.is_prime(x)
+}
+
+// The greatest prime that it has still to give. The search goes down from the range's end, so it
+// crosses one gap between primes at most.
+pub fn Primes.last(self) -> u64? {
+  claim terminates
+  claim if result is some(prime) { @has(prime) }
+  claim every n: u64 {
+    if @has(n) { result is some(prime) and n <= prime }
+  }
+
+  var cursor = @cursor
+  least = try (@segment.next(edit cursor) else @low)
+  for candidate in reverse least..=@high {
+    if @has(candidate) { return candidate }
+  }
+
+  none
 }
 
 fn Primes.sieve_segment(edit self, low: u64) {

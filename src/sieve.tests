@@ -18,6 +18,21 @@ test "any tuning finds the primes that trial division does" (low: u16, sizes: (u
   expect sieve.list() == plain.primes_between(low, high)
 }
 
+test "at each step, a range's answers are about the primes left" (low: u16, sizes: (u8, u8, u8)) {
+  start = each(u64(low % 8), u64(low))
+  high = start + 300
+  var sieve = Primes { low: start, high, tuning: tiny_tuning(sizes.0 % 8, sizes.1, sizes.2) }
+  all = plain.primes_between(start, high)
+
+  // The last step is after it has returned none.
+  for taken in 0..=all.size + 1 {
+    left = all.last_items(max(all.size - taken, 0))
+    expect sieve.last() == left.last() and (copy sieve).count() == left.size
+    for n in start.saturating_sub(30)..high + 30 { expect sieve.has(n) == left.has(n) }
+    expect sieve.next() == left.first()
+  }
+}
+
 test "the square of the first prime past the depth isn't taken for a prime" {
   tuning = tiny_tuning(255, 255, u8(each(0..45)))
   expect Primes { low: 0, high: 2500, tuning }.list() == plain.primes_between(0, 2500)

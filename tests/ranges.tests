@@ -66,9 +66,9 @@ test "the first prime of a wide range takes under 4 kB, at any height" {
 
 test "the widest range says at once what it has, and its last prime" {
   range = primes.between(0, top)
-  expect (copy range).has(2) and (copy range).has(18_446_744_073_709_551_557)
-  expect (copy range).last() == 18_446_744_073_709_551_557
-  for n in [u64(0), 1, 4, 3_825_123_056_546_413_051, top] { expect not (copy range).has(n) }
+  expect range.has(2) and range.has(18_446_744_073_709_551_557)
+  expect range.last() == 18_446_744_073_709_551_557
+  for n in [u64(0), 1, 4, 3_825_123_056_546_413_051, top] { expect not range.has(n) }
 }
 
 test "a wide range has no prime past its end" {
@@ -80,8 +80,8 @@ test "a wide range has no prime past its end" {
 test "a wide range no longer has the primes that were taken" {
   var range = primes.between(0, top)
   for _ in 0..5 { _ = range.next() }
-  expect (copy range).has(13) and not (copy range).has(2) and not (copy range).has(11)
-  expect (copy range).last() == 18_446_744_073_709_551_557
+  expect range.has(13) and not range.has(2) and not range.has(11)
+  expect range.last() == 18_446_744_073_709_551_557
 }
 
 test "any range answers at once, wherever it has got to" (ends: (u64, u64), taken: u8, seed: u64) {
@@ -91,10 +91,26 @@ test "any range answers at once, wherever it has got to" (ends: (u64, u64), take
   for _ in 0..taken { latest = range.next() else latest }
 
   greatest = primes.at_most(high) else 0
-  expect (copy range).last() == if greatest >= low and greatest > latest { greatest } else { none }
+  expect range.last() == if greatest >= low and greatest > latest { greatest } else { none }
   for near in [low, high, latest, latest + 1, seed, ~seed] {
     for n in [near, primes.at_most(near) else near, primes.at_least(near) else near] {
-      expect (copy range).has(n) == (low <= n <= high and n > latest and primes.is_prime(n))
+      expect range.has(n) == (low <= n <= high and n > latest and primes.is_prime(n))
     }
   }
+}
+
+test "asking doesn't advance a range, and what was taken no longer counts" {
+  var range = primes.between(89, 101)
+  expect range.next() == 89
+  expect range.has(97) and range.has(101) and not range.has(89)
+  expect range.last() == 101 and (copy range).count() == 2
+  expect range.next() == 97 and range.next() == 101
+  expect not range.has(101) and range.last() is none and (copy range).count() == 0
+}
+
+test "an empty range has nothing, and no last prime" {
+  (low, high) = each((u64(24), u64(28)), (0, 1), (101, 89))
+  range = primes.between(low, high)
+  expect range.last() is none and not range.has(23) and not range.has(97)
+  expect range.count() == 0
 }
