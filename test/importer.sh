@@ -10,6 +10,15 @@ cd "$project"
 stet new . tool empty
 stet add "$package" local/primes
 
+# Releases the program that's on the standard input, and checks that it prints the arguments, one on
+# each line.
+release_prints() {
+  cat > src/main.stet
+  stet release
+  out/main > printed.txt
+  printf '%s\n' "$@" | diff - printed.txt
+}
+
 # README.md's example is accepted in a program that mustn't panic.
 {
   printf 'must not panic\n\n'
@@ -17,8 +26,29 @@ stet add "$package" local/primes
 } > src/main.stet
 stet prove --thorough
 
-# So is any other use. A guard that only the package's claims rule out passes here, but may be held
-# against a caller, depending on what else it proves. So the package has to keep none.
+# It can divide by a range's prime without testing it.
+release_prints '91: (7, 13)' '18446744073709551615: (3, 6148914691236517205)' '10403: none' <<'END'
+must not panic
+
+import local/primes
+
+fn first_factor(n: u64) -> (u64, u64)? {
+  for prime in primes.between(0, 100) {
+    if n % prime == 0 { return (prime, n / prime) }
+  }
+
+  none
+}
+
+fn main() {
+  for n in [91, u64.max_value(), 10_403] {
+    Console.print(if first_factor(n) is some(found) { "{n}: {found}" } else { "{n}: none" })
+  }
+}
+END
+
+# A guard that only the package's claims rule out passes here, but may be held against a caller,
+# depending on what else it proves. So the package has to keep none.
 cd "$package"
 stet check primes.stet -v > "$project/guards.txt" 2>&1
 cat "$project/guards.txt"
