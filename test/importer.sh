@@ -47,6 +47,31 @@ fn main() {
 }
 END
 
+# That holds for any range, however the prime is got from it.
+release_prints '[1, 2, 1, 2, 1, 2, 1, 2, 1, 2, 1, 1, 2, 2, 1, 1] true false' <<'END'
+must not panic
+
+import local/primes
+
+fn divide(n: u64, low: u64, high: u64) -> Text {
+  var left = List<u64>(), range = primes.between(low, high)
+  for prime in copy range { left.push(n % prime) }
+  for prime in (copy range).list() { left.push(n % prime) }
+  for prime in (copy range).filter(p => n / p > 0) { left.push(n % prime) }
+  left.extend((copy range).map(p => n % p))
+  left.extend((copy range).filter_map(p => u64.of(n % p)))
+  if (copy range).first() is some(prime) { left.push(n % prime) }
+  if (copy range).first_where(p => n % p > 0) is some(prime) { left.push(n % prime) }
+  if (copy range).get(1) is some(prime) { left.push(n % prime) }
+  if range.last() is some(prime) { left.push(n % prime) }
+  if range.has(low) { left.push(n % low) }
+  if range.next() is some(prime) { left.push(n % prime) }
+  "{left} {(copy range).all(p => n % p > 0)} {(copy range).any(p => n % p == 0)}"
+}
+
+fn main() { Console.print(divide(37, 3, 5)) }
+END
+
 # A guard that only the package's claims rule out passes here, but may be held against a caller,
 # depending on what else it proves. So the package has to keep none.
 cd "$package"
