@@ -16,6 +16,7 @@ const odd_bases: [u64; 11] = [3, 5, 7, 11, 13, 17, 19, 23, 29, 31, 37]
 
 pub fn is_prime(n: u64) -> Bool {
   claim terminates
+  claim if result { n >= 2 }
   claim result == is_probable_prime(n)
 
   if n < 2 { return false }

@@ -42,7 +42,7 @@ pub type Primes {
   // The primes from 7 up, which segments are sieved by.
   known: Segment = Segment(),
   tuning: Tuning = Tuning {},
-} where known.low >= 7
+} where known.low >= 7 and segment.low >= 7
   claim @cursor >= 0
   claim @segment.turn_count() <= @tuning.max_segment and is_within_depth(@known, @tuning.max_depth)
   claim has_primes_to(@known, @known.high)
@@ -94,6 +94,9 @@ pub Primes is Iterator {
     // A loop over it ends.
     claim result is none or 0 <= @steps_left() < (old self).steps_left()
 
+    // A caller can divide by it. Its guards can't use the claims below, which name spec functions.
+    claim if result is some(prime) { prime >= 2 }
+
     // What it returns is from the range, and is accepted by `is_prime`.
     claim if result is some(prime) { (old self).awaits(prime) and is_probable_prime(prime) }
 
@@ -135,6 +138,7 @@ pub Primes is Iterator {
 // Iterator's methods, which would go through every prime. A caller may pass `x` by that name.
 pub fn Primes.has(self, x: u64) -> Bool {
   claim terminates
+  claim if result { x >= 2 }
   claim result == (@awaits(x) and is_probable_prime(x))
 
   is_unsieved = @low is some(start) and start <= x <= @high
@@ -145,6 +149,7 @@ pub fn Primes.has(self, x: u64) -> Bool {
 // crosses one gap between primes at most.
 pub fn Primes.last(self) -> u64? {
   claim terminates
+  claim if result is some(prime) { prime >= 2 }
   claim if result is some(prime) { @has(prime) }
   claim every n: u64 {
     if @has(n) { result is some(prime) and n <= prime }
@@ -160,8 +165,8 @@ pub fn Primes.last(self) -> u64? {
 }
 
 fn Primes.sieve_segment(edit self, low: u64) {
-  require low <= @high
-  proved require @low == low and low >= 7
+  require 7 <= low <= @high
+  proved require @low == low
   proved require every n: u64 { not @segment.has_ahead(@cursor, n) }
   claim only_drops_composites(old self, self) and @tuning == old @tuning
   claim @low is none or (@low is some(start) and start > low)
