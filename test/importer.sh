@@ -72,6 +72,20 @@ fn divide(n: u64, low: u64, high: u64) -> Text {
 fn main() { Console.print(divide(37, 3, 5)) }
 END
 
+# It can count a range whose ends are passed in.
+release_prints 25 78498 <<'END'
+must not panic
+
+import local/primes
+
+fn count_between(low: u64, high: u64) -> Int { primes.between(low, high).count() }
+
+fn main() {
+  Console.print("{count_between(0, 100)}")
+  Console.print("{count_between(0, 1_000_000)}")
+}
+END
+
 # A guard that only the package's claims rule out passes here, but may be held against a caller,
 # depending on what else it proves. So the package has to keep none.
 cd "$package"
