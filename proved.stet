@@ -80,3 +80,10 @@ pub fn ask_then_take(take range: primes.Primes, n: u64) -> (Bool, u64?, List<u64
 
   (has, last, seen)
 }
+
+// Any range can be counted, wherever it has got to.
+pub fn count_the_rest(take range: primes.Primes) -> Int {
+  claim never panics
+
+  (take range).count()
+}
