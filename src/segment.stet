@@ -95,7 +95,7 @@ pub inline fn Segment.next(self, edit cursor: Int) -> u64? {
   proved require cursor >= 0
   claim cursor >= old cursor
   claim if result is some(n) {
-    @low <= n <= @high and old cursor < cursor <= 8 * @bytes.size
+    @low <= n <= @high and old cursor < cursor <= 8 * @turn_count()
   }
 
   claim if result is some(n) { @has_ahead(old cursor, n) }

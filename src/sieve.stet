@@ -9,7 +9,7 @@
 
 part proofs/sieve
 
-import ./definitions { is_probable_prime, is_true_prime }
+import ./definitions { is_probable_prime, is_true_prime, twelve_bases_suffice }
 import ./primality
 import ./proofs/divisibility
 import ./proofs/fermat
@@ -42,8 +42,7 @@ pub type Primes {
   // The primes from 7 up, which segments are sieved by.
   known: Segment = Segment(),
   tuning: Tuning = Tuning {},
-} where known.low >= 7 and segment.low >= 7
-  claim @cursor >= 0
+} where known.low >= 7 and segment.low >= 7 and cursor >= 0
   claim @segment.turn_count() <= @tuning.max_segment and is_within_depth(@known, @tuning.max_depth)
   claim has_primes_to(@known, @known.high)
   claim every n: u64 {
@@ -61,13 +60,26 @@ pub spec fn Primes.awaits(self, n: u64) -> Bool {
   @segment.has_ahead(@cursor, n) or (@low is some(start) and start <= n <= @high)
 }
 
-// A bound on how many more primes it can give. Each number that hasn't been sieved counts for more
-// than all of a segment's bits, so starting a segment lowers it too.
+// A bound on how many more primes it can give: one for each bit that's still to be read, up to the
+// top of a u64, and some for 2, 3 and 5.
+//
+// This is what keeps a count from overflowing. A caller's build can only use it while it's short,
+// and isn't a spec function. test/importer.sh checks that it does.
+fn Primes.most_left(self) -> Int {
+  unsieved = if @low is some(start) {
+    8 * Int(u64.max_value() / turn_size - start / turn_size + 1) + Int(7 - min(start, 7))
+  } else {
+    0
+  }
+
+  unsieved + max(8 * @segment.turn_count() - @cursor, 0)
+}
+
+// The same bound, for a caller's `decreases`.
 pub spec fn Primes.steps_left(self) -> Int {
   claim result >= 0
 
-  unsieved = if @low is some(start) { u64.max_value() - start + 1 } else { 0 }
-  unsieved * (1 << 36) + max(8 * @segment.bytes_held() - @cursor, 0)
+  @most_left()
 }
 
 // The size of its two bitmaps. It leaves out any spare room in their lists.
@@ -92,7 +104,7 @@ pub Primes is Iterator {
     claim @byte_limit() == (old self).byte_limit()
 
     // A loop over it ends.
-    claim result is none or 0 <= @steps_left() < (old self).steps_left()
+    claim result is none or 0 <= @most_left() < (old self).most_left()
 
     // A caller can divide by it. Its guards can't use the claims below, which name spec functions.
     claim if result is some(prime) { prime >= 2 }
@@ -112,10 +124,13 @@ pub Primes is Iterator {
 
     loop {
       invariant only_drops_composites(old self, self)
-      invariant @steps_left() <= (old self).steps_left()
+      invariant @most_left() <= (old self).most_left()
       decreases if @low is some(start) { u64.max_value() - start + 1 } else { 0 }
 
       while @segment.next(edit @cursor) is some(candidate) {
+        // The prover would find this, but not in the brief search that removes `count`'s guard.
+        invariant @most_left() <= (old self).most_left()
+
         proof if is_true_prime(candidate) { fermat.primes_pass(candidate) }
         if candidate <= @certain_to or primality.is_prime(candidate) { return candidate }
       }
@@ -164,16 +179,51 @@ pub fn Primes.last(self) -> u64? {
   none
 }
 
+// How many primes it has still to give. It goes through them as Iterator's method does, but is
+// known not to overflow.
+pub fn Primes.count(take self) -> Int {
+  claim terminates
+  claim 0 <= result <= count_below(self, 1 << 64)
+  claim if twelve_bases_suffice() { result == count_below(self, 1 << 64) }
+
+  spec whole = self
+  spec var passed = 0
+  var count = 0
+  for prime in take self {
+    invariant count + _rest.most_left() <= Int.max_value()
+
+    // What has been counted is below `passed`, and the rest is still to come.
+    invariant 0 <= passed <= 1 << 64 and 0 <= count <= count_below(whole, passed)
+    invariant if twelve_bases_suffice() { count == count_below(whole, passed) }
+    invariant every n: u64 {
+      if _rest.awaits(n) { whole.awaits(n) and n >= passed }
+    }
+
+    invariant every n: u64 {
+      if whole.awaits(n) and n >= passed and is_true_prime(n) { _rest.awaits(n) }
+    }
+
+    decreases _rest.most_left()
+
+    proof gap_adds_nothing(whole, passed, prime)
+    spec passed = prime + 1
+    count += 1
+  }
+
+  proof gap_adds_nothing(whole, passed, 1 << 64)
+  count
+}
+
 fn Primes.sieve_segment(edit self, low: u64) {
-  require 7 <= low <= @high
-  proved require @low == low
+  require 7 <= low <= @high and @low == low
   proved require every n: u64 { not @segment.has_ahead(@cursor, n) }
   claim only_drops_composites(old self, self) and @tuning == old @tuning
   claim @low is none or (@low is some(start) and start > low)
+  claim @most_left() <= (old self).most_left()
 
   turns = min(max(2 * @segment.turn_count(), @tuning.first_segment), @tuning.max_segment)
   high = u64(min((i128(low / turn_size) + turns) * turn_size - 1, @high))
-  @low = high.checked_add(1)
+  @low = if high < @high { high + 1 } else { none }
   @segment.reset(low, high)
   @cursor = 0
 

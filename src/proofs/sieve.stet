@@ -73,3 +73,26 @@ proof fn survivor_is_prime(n: u64, depth: Int) {
 
   product_grows(depth + 1, depth + 1, least, least)
 }
+
+// How many of the numbers below `end` the range says that it has.
+spec fn count_below(range: Primes, end: Int) -> Int {
+  claim result >= 0
+
+  if end <= 0 {
+    0
+  } else {
+    count_below(range, end - 1) + Int(end <= 1 << 64 and range.has(u64(end - 1)))
+  }
+}
+
+proof fn gap_adds_nothing(range: Primes, from: Int, to: Int) {
+  require 0 <= from <= to <= 1 << 64
+  claim count_below(range, from) <= count_below(range, to)
+  claim if every n: u64 { not (from <= n < to and range.has(n)) } {
+    count_below(range, from) == count_below(range, to)
+  }
+
+  decreases to
+
+  if from < to { gap_adds_nothing(range, from, to - 1) }
+}
