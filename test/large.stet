@@ -7,14 +7,22 @@ fn check(what: Str, holds: Bool) {
   if not holds { fail Mismatch { what } }
 }
 
-// Compares the sieve with the primality test on every number in a range.
+// Compares the sieve with the primality test on every number in a range, and asks it what's left
+// along the way.
 fn compare_range(low: u64, high: u64) {
   var sieve = primes.between(low, high)
+  last = primes.at_most(high)
   for n in low..=high {
-    if primes.is_prime(n) and sieve.next() != n { fail Mismatch { what: "the sieve at {n}" } }
+    if not primes.is_prime(n) { continue }
+    is_asked = n % 100 == 1 or n == last
+    if is_asked {
+      check("what's left at {n}", sieve.has(n) and sieve.last() == last)
+    }
+
+    if sieve.next() != n or sieve.has(n) { fail Mismatch { what: "the sieve at {n}" } }
   }
 
-  check("the sieve's end at {high}", sieve.next() is none)
+  check("the sieve's end at {high}", sieve.last() is none and sieve.next() is none)
 }
 
 // The three calls have to agree: the nearest lengths on each side of n split with nothing left

@@ -114,3 +114,11 @@ test "an empty range has nothing, and no last prime" {
   expect range.last() is none and not range.has(23) and not range.has(97)
   expect range.count() == 0
 }
+
+test "has, last and count can be called as Iterator's methods are" {
+  var range = primes.between(0, 10)
+  expect range.next() == 2
+  expect (copy range).has(x: 3) and (copy range).last() == 7
+  count: Int = (take range).count()
+  expect count == 3
+}
