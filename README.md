@@ -90,6 +90,7 @@ These times are from bench/main.stet, on one core of a Xeon server.
 | `divisors` of the number that has the most, 184,320 | 11 ms |
 | A range of 10^9 numbers, starting at 0, 10^12 or 10^15 | 0.7 s, 1 s, 3.6 s |
 | The last 10^8 numbers below 2^64 | 7.6 s |
+| A range's `has` of a 64-bit prime, and its `last` across the widest gap between primes | 2.4 µs, 0.1 ms |
 | The slowest `pad` or `trim`, and `split`, for ten radices up to 16 and a number below 2^32 | 1.5 ms, 0.9 ms |
 | The slowest `pad` or `trim`, and `split`, that was found for any radices and any number | 60 ms, 180 ms |
 | The slowest `pad_even` that was found in each of those two cases | 1.8 ms, 150 ms |

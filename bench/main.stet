@@ -87,8 +87,19 @@ fn main() {
   time_range(0, 1_000_000_000)
   time_range(1_000_000_000_000, 1_000_000_000)
   time_range(1_000_000_000_000_000, 1_000_000_000)
+
+  // Miller-Rabin takes over from the sieve at 2^52.
+  time_range((1 << 52) - 600_000_000, 600_000_000)
+  time_range(1 << 52, 600_000_000)
+  time_range(10_000_000_000_000_000, 600_000_000)
   time_range(u64.max_value() - 100_000_000, 100_000_000)
   time_range(u64.max_value() - 1000, 1000)
+  time_each("has, a 64-bit prime", large_primes, n => Int(primes.between(0, n).has(n)))
+
+  // This is the end of the widest gap between two primes below 2^64, which is 1550.
+  time_each("last, across the widest gap", List.filled(100, u64(18_361_375_334_787_048_246)), n => {
+    Int(n - (primes.between(0, n).last() else panic("the range has primes")))
+  })
 
   // The inputs are the largest number, the one with the most divisors, and the one with the most
   // that the radices can make.
