@@ -25,9 +25,10 @@ None.
 
 ## Other rules
 - A range that has ended stays ended: `next` keeps returning none.
-- A range's `has` and `last` take a few milliseconds at most.
 - Padding to an even length gives the least even one that fits. It gives none, and isn't refused, if
   there's no such `u64`: when no radix is even, or the next even length is past the top of the range.
 - Padding of either kind, trimming and splitting take a few milliseconds at most, for up to ten
   radices, none above 16, and a number below 2^32. They take about a second at most for any radices
   and any number.
+- A range's `has` and `last` take a few milliseconds at most.
+- These limits on time are for native builds. A JavaScript build needn't keep them.

@@ -81,7 +81,11 @@ too narrow to repay a full sieve, Miller-Rabin decides on the numbers that the s
 `pad_even` makes the same lists, and searches them once for each even radix.
 `split` works out the best stages for each of the length's divisors, from the smallest up.
 
-These times are from bench/main.stet, on one core of a Xeon server.
+These times are from bench/main.stet, on one core of a Xeon server. They're for native builds, as is
+every limit on time here and in NOTES.md. A JavaScript build (`--js`, on node) gives the same
+answers, but pads and splits 10 to 20 times more slowly, so the slowest of those calls take 2 or 3
+seconds each. It sieves about 7 times more slowly, and tests or factors a 64-bit number 40 to 100
+times more slowly.
 
 | Work | Time |
 |-|-:|
