@@ -77,6 +77,10 @@ The sieve finds primes as you ask for them, so `between(n, u64.max_value())` is 
 holds at most a 1 MB segment and a 2.2 MB table of the primes below 2^26. Above 2^52, and in ranges
 too narrow to repay a full sieve, Miller-Rabin decides on the numbers that the sieve leaves.
 
+So **a range is eight or nine times slower once it passes 2^52,** which is about 4.5 × 10^15. That's the
+price of small memory. The step is sudden, and the rate then worsens a little more: 10^9 numbers
+take about 5 s just below it, 35 s just above it, 50 s at 10^16 and a minute or more at the top.
+
 `pad` and `trim` list the products of two groups of the radices, and search for the nearest pair.
 `pad_even` makes the same lists, and searches them once for each even radix.
 `split` works out the best stages for each of the length's divisors, from the smallest up.
@@ -93,6 +97,7 @@ times more slowly.
 | `factors` of a random 64-bit number, or of two 32-bit primes | 18 µs, 0.5 ms on average |
 | `divisors` of the number that has the most, 184,320 | 11 ms |
 | A range of 10^9 numbers, starting at 0, 10^12 or 10^15 | 0.7 s, 1 s, 3.6 s |
+| A range of 6 × 10^8 numbers, just below 2^52, just above it, or at 10^16 | 2.7 s, 21 s, 30 s |
 | The last 10^8 numbers below 2^64 | 7.6 s |
 | A range's `has` of a 64-bit prime, and its `last` across the widest gap between primes | 2.4 µs, 0.1 ms |
 | The slowest `pad` or `trim`, and `split`, for ten radices up to 16 and a number below 2^32 | 1.5 ms, 0.9 ms |
