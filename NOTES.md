@@ -22,6 +22,7 @@ None.
 12. What a range says that it has, its last prime and its count always agree with the primes that it
     would go on to give.
 13. Asking whether a range has a number, or for its last prime, is quick however wide the range is.
+14. In my own project, a program that mustn't panic can count any range and divide by its primes.
 
 ## Other rules
 - A range that has ended stays ended: `next` keeps returning none.

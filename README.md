@@ -44,9 +44,13 @@ primes that it has still to give, and don't advance it. Its other methods, such 
 through its primes one by one. So do `has` and `last` in code that's generic over `Iterator`, since
 that always gets std's versions.
 
-A program under `must not panic` can use every call, apart from a range's `count()`, whose counter
-is std's. One under `must terminate` can't loop over a range. For a `claim terminates` on such a
-loop, give it the `decreases` that proved.stet does.
+A program under `must not panic` can use every call. It can count any range, and divide by a range's
+primes without testing them. Two things may still be refused there: std's `count()`, which is the one
+that generic code gets, and dividing by an untested number from `divisors`, `totient` or `split`.
+
+A program under `must terminate` can't rely on being able to loop over a range. Stet accepts such a
+loop today, but the package doesn't promise that. For a `claim terminates` on one, give it the
+`decreases` that proved.stet does.
 
 ## Transform lengths
 A transform's *radices* are the sizes of stage that it has code for. Each is from 2 to 32, and
@@ -127,7 +131,10 @@ For every input, without that fact:
 - Each number that `divisors` returns divides n, and they're sorted. A totient is from 1 to n.
 - A range gives every prime in it, once and in ascending order. Each number that it gives is in the
   range and is accepted by `is_prime`. Once it has ended, it stays ended. The proofs cover `next` and
-  a `for` loop, but not the methods that Stet's standard library adds, such as `list()` and `count()`.
+  a `for` loop, but not the methods that Stet's standard library adds, such as `list()` and `get()`.
+- A new range has n exactly when n is in it and `is_prime` accepts it. Its last prime is the greatest
+  such number, and is none only if there isn't one. Neither question changes a range or allocates.
+- A range never gives a number below 2, and counting one never overflows, wherever it has got to.
 - Between calls, a range's segment and its table of primes hold no more than 4 MB together, however
   high or wide it is. The primes that you keep are extra: `list()` takes 400 MB for those below 10^9.
 - `pad`, `pad_even`, `trim` and `split` refuse a list exactly when it has a bad radix, and give the
@@ -142,6 +149,8 @@ For every input, without that fact:
 For every input, given that fact:
 - `is_prime` agrees with trial division. So the nearest primes and all factors are prime, and a
   range gives nothing but its primes.
+- Wherever a range has got to, it has just the primes that a loop would go on to see, and its last
+  prime is the last of those. Its count is how many it has.
 - `divisors` has every divisor, once each.
 - `totient` is the count of the numbers from 1 to n that share no factor with n.
 - A split's leftovers are prime, and there are none exactly when the length fits.
@@ -159,6 +168,10 @@ For every input, given that fact:
   its retries failed, trial division would finish the job. No input is known to need that.
 - **That a range is cheap to start.** Tests count under 4 kB allocated for the first prime of a
   range that's too wide to finish. The times above are only measured.
+- **That `has` and `last` are quick.** Tests ask them of the widest range and of random ones, where
+  going through the primes would never finish. Their times are only measured.
+- **That another project can count a range and divide by its primes under `must not panic`.** That
+  depends on what Stet sees from outside the package, so test/importer.sh releases such programs.
 - **That `pad`, `pad_even`, `trim` and `split` are quick and small.** Tests count what they allocate
   on hard inputs: under 1 MB below 2^32, and under 15 MB to pad the largest number either way, or
   trim it. Their times, and `split`'s worst memory, are only measured.

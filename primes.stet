@@ -91,7 +91,7 @@ pub fn at_most(n: u64) -> u64? {
 
 // Returns the primes from low to high, including both, in ascending order. There are none if low is
 // above high. They're found as they're asked for, in a few megabytes whatever the range, so loop
-// over them with `for`, or call `list()` or `count()`.
+// over them with `for`, or call `list()` or `count()`. `has(n)` and `last()` answer at once.
 pub fn between(low: u64, high: u64) -> Primes {
   // proved.stet puts these together with the claims on `next`, for a whole loop.
   claim result.byte_limit() <= 4_000_000
