@@ -17,19 +17,16 @@ None.
 8. My stages and leftover primes together multiply back to my length. Every stage is one of my
    radices, and every leftover is prime.
 9. No choice of my radices covers more of my length, or covers as much in fewer stages.
-10. When I pad to an even length, the length that I get is even, and is my number or more.
-11. Where ordinary padding is already even, padding to an even length gives just the same length.
-12. What a range says that it has, its last prime and its count always agree with the primes that it
+10. Padding to an even length gives me the least even length that fits and is my number or more, so
+    it's the same as ordinary padding wherever that's even. If no `u64` is such a length, I get none,
+    and am not refused.
+11. What a range says that it has, its last prime and its count always agree with the primes that it
     would go on to give.
-13. Asking whether a range has a number, or for its last prime, is quick however wide the range is.
-14. In my own project, a program that mustn't panic can count any range and divide by its primes.
+12. Asking whether a range has a number, or for its last prime, is quick however wide the range is.
+    In a native build, it takes a few milliseconds at most.
+13. In my own project, a program that mustn't panic can count any range and divide by its primes.
 
 ## Other rules
-- A range that has ended stays ended: `next` keeps returning none.
-- Padding to an even length gives the least even one that fits. It gives none, and isn't refused, if
-  there's no such `u64`: when no radix is even, or the next even length is past the top of the range.
-- Padding of either kind, trimming and splitting take a few milliseconds at most, for up to ten
-  radices, none above 16, and a number below 2^32. They take about a second at most for any radices
-  and any number.
-- A range's `has` and `last` take a few milliseconds at most.
-- These limits on time are for native builds. A JavaScript build needn't keep them.
+- In a native build, padding of either kind, trimming and splitting take a few milliseconds at most,
+  for up to ten radices, none above 16, and a number below 2^32. They take about a second at most for
+  any radices and any number.
