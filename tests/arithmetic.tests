@@ -9,6 +9,8 @@ expect primes.totient(1 << 63) == 1 << 62
 expect primes.totient(u64.max_value()) == 9_208_981_628_670_443_520
 expect primes.totient(u64.max_value() - 58) == u64.max_value() - 59
 expect primes.totient(4_294_967_291 * 4_294_967_291) == 4_294_967_291 * 4_294_967_290
+expect primes.divisors(18_446_744_030_759_878_681) == [1, 4_294_967_291, 18_446_744_030_759_878_681]
+expect primes.totient(18_401_055_938_125_660_800) == 2_669_876_745_338_880_000
 
 test "small numbers have the divisors and totients that counting finds" {
   for n in u64(1)..1000 {

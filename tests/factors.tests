@@ -14,6 +14,9 @@ expect primes.factors(3_825_123_056_546_413_051) == [149_491, 747_451, 34_233_21
 expect primes.prime_powers(360).map(power => (power.prime, power.exponent))
   == [(2, 3), (3, 2), (5, 1)]
 
+expect primes.prime_powers(18_401_055_938_125_660_800).map(power => (power.prime, power.exponent))
+  == [(u64(2), 7), (3, 4), (5, 2), (7, 2)] + plain.primes_between(11, 41).map(prime => (prime, 1))
+
 // The second range has 1021^2 and 1031^2, where trial division hands over to rho.
 test "small numbers have the factors that trial division finds" {
   (low, high) = each((u64(1), u64(10_000)), (1_042_000, 1_064_000))

@@ -65,6 +65,13 @@ expect primes.trim(2, []) == 1
 expect primes.trim(top, [2, 3, 5]) == 18_432_000_000_000_000_000
 expect primes.trim(top, every_radix) == 18_446_741_872_289_280_000
 
+test "26 makes lengths together with 13, though 2 isn't a radix" {
+  radices: List<u64> = [31, 13, 26]
+  expect primes.pad(10_000, radices) == 10_478
+  expect primes.pad_even(10_000, radices) == 10_478
+  expect primes.trim(10_000, radices) == 8_788
+}
+
 expect "{BadRadix { radix: 33 }}" == "radix 33 isn't from 2 to 32"
 
 test "the first bad radix is refused, whatever the number" {

@@ -70,3 +70,4 @@ expect primes.at_least(top - 57) is none and primes.at_least(top) is none
 
 // No gap between 64-bit primes is longer than this one.
 expect primes.at_least(18_361_375_334_787_046_698) == 18_361_375_334_787_046_697 + 1550
+expect primes.at_most(18_361_375_334_787_048_246) == 18_361_375_334_787_046_697

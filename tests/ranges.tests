@@ -9,6 +9,13 @@ expect primes.between(0, 1_000_000).count() == 78_498
 expect primes.between(top - 100, top).list() == [top - 94, top - 82, top - 58]
 expect primes.between(top, top).count() == 0 and primes.between(top, 0).count() == 0
 
+// These cross 2^32, and then 2^52, where Miller-Rabin starts to decide on what the sieve leaves.
+expect primes.between(4_294_967_280, 4_294_967_360).list()
+  == [4_294_967_291, 4_294_967_311, 4_294_967_357]
+
+expect primes.between((1 << 52) - 96, (1 << 52) + 64).list()
+  == [(1 << 52) - 47, (1 << 52) + 21, (1 << 52) + 37, (1 << 52) + 55]
+
 // These would never finish if the whole range were sieved first.
 expect primes.between(0, top).get(999) == 7919
 expect primes.between(1 << 63, top).first() == (1 << 63) + 29
@@ -45,6 +52,13 @@ test "a range that has ended stays ended" {
   while range.next() is not none {}
   expect last.next() == top - 58
   for _ in 0..100 { expect range.next() is none and last.next() is none }
+}
+
+test "a copy of a range goes on from the same place, and leaves the original there" {
+  var range = primes.between(0, 30)
+  for _ in 0..4 { _ = range.next() }
+  expect (copy range).list() == [11, 13, 17, 19, 23, 29]
+  expect range.next() == 11
 }
 
 test "counting millions of primes takes under 5 MB" {

@@ -16,6 +16,8 @@ expect split(216, [6, 8, 9, 12]) == ([6, 6, 6], [])
 expect split(48, [4, 6]) == ([4, 6], [2])
 expect split(4004, usual) == ([4, 7], [11, 13])
 expect split(10_007, usual) == ([], [10_007])
+expect split(10_816, [31, 13, 26]) == ([26, 26], [2, 2, 2, 2])
+expect split(7_776, [32, 6, 6, 27, 4, 9]) == ([9, 27, 32], [])
 expect split(1 << 63, [2]) == (List.filled(63, u64(2)), [])
 expect split(u64.max_value(), [3, 5, 15, 17]) == ([15, 17], [257, 641, 65_537, 6_700_417])
 
