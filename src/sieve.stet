@@ -32,9 +32,12 @@ data Tuning {
 
 // The primes in a range, in ascending order. They're found as they're asked for.
 pub type Primes {
-  // The numbers that come after the current segment, from `low` to `high`.
-  low: u64?,
+  // The numbers from here to `high` come after the current segment, and haven't been looked at.
+  // It's none once a segment has reached `high`.
+  unsieved_from: u64?,
+  // The range's high end. Its low end isn't kept, since it's only where `unsieved_from` begins.
   high: u64,
+  // The numbers that were sieved last, and the next of their bits to read.
   segment: Segment = Segment(),
   cursor: Int = 0,
   // What's left of the segment is known to be prime if it's no more than this.
@@ -52,12 +55,12 @@ pub type Primes {
     if @segment.has(n) { n <= @high }
   }
   claim every n: u64 {
-    if @segment.has(n) and @low is some(start) { n < start }
+    if @segment.has(n) and @unsieved_from is some(start) { n < start }
   }
 
 // Whether n is still to come, should it turn out to be prime.
 pub spec fn Primes.awaits(self, n: u64) -> Bool {
-  @segment.has_ahead(@cursor, n) or (@low is some(start) and start <= n <= @high)
+  @segment.has_ahead(@cursor, n) or (@unsieved_from is some(start) and start <= n <= @high)
 }
 
 // A bound on how many more primes it can give: one for each bit that's still to be read, up to the
@@ -66,7 +69,7 @@ pub spec fn Primes.awaits(self, n: u64) -> Bool {
 // This is what keeps a count from overflowing. A caller's build can only use it while it's short,
 // and isn't a spec function. test/importer.sh checks that it does.
 fn Primes.most_left(self) -> Int {
-  unsieved = if @low is some(start) {
+  unsieved = if @unsieved_from is some(start) {
     8 * Int(u64.max_value() / turn_size - start / turn_size + 1) + Int(7 - min(start, 7))
   } else {
     0
@@ -95,7 +98,7 @@ pub fn between(low: u64, high: u64) -> Primes {
   claim result.byte_limit() <= 4_000_000
   claim every n: u64 { result.awaits(n) == (low <= n <= high) }
 
-  Primes { low, high }
+  Primes { unsieved_from: low, high }
 }
 
 pub Primes is Iterator {
@@ -125,7 +128,7 @@ pub Primes is Iterator {
     loop {
       invariant only_drops_composites(old self, self)
       invariant @most_left() <= (old self).most_left()
-      decreases if @low is some(start) { u64.max_value() - start + 1 } else { 0 }
+      decreases if @unsieved_from is some(start) { u64.max_value() - start + 1 } else { 0 }
 
       while @segment.next(edit @cursor) is some(candidate) {
         // The prover would find this, but not in the brief search that removes `count`'s guard.
@@ -135,15 +138,15 @@ pub Primes is Iterator {
         if candidate <= @certain_to or primality.is_prime(candidate) { return candidate }
       }
 
-      low = try @low
-      if low > @high { return none }
+      start = try @unsieved_from
+      if start > @high { return none }
 
       // A segment has no bits for 2, 3 and 5.
-      if low < 7 {
-        @low = low + 1
-        if low is 2 | 3 | 5 { return low }
+      if start < 7 {
+        @unsieved_from = start + 1
+        if start is 2 | 3 | 5 { return start }
       } else {
-        @sieve_segment(low)
+        @sieve_segment(start)
       }
     }
   }
@@ -156,7 +159,7 @@ pub fn Primes.has(self, x: u64) -> Bool {
   claim if result { x >= 2 }
   claim result == (@awaits(x) and is_probable_prime(x))
 
-  is_unsieved = @low is some(start) and start <= x <= @high
+  is_unsieved = @unsieved_from is some(start) and start <= x <= @high
   (is_unsieved or @segment.will_give(@cursor, x)) and primality.is_prime(x)
 }
 
@@ -171,7 +174,7 @@ pub fn Primes.last(self) -> u64? {
   }
 
   var cursor = @cursor
-  least = try (@segment.next(edit cursor) else @low)
+  least = try (@segment.next(edit cursor) else @unsieved_from)
   for candidate in reverse least..=@high {
     if @has(candidate) { return candidate }
   }
@@ -214,21 +217,22 @@ pub fn Primes.count(take self) -> Int {
   count
 }
 
-fn Primes.sieve_segment(edit self, low: u64) {
-  require 7 <= low <= @high and @low == low
+// Replaces the segment, which has been read to its end, with the next one.
+fn Primes.sieve_segment(edit self, start: u64) {
+  require 7 <= start <= @high and @unsieved_from == start
   proved require every n: u64 { not @segment.has_ahead(@cursor, n) }
   claim only_drops_composites(old self, self) and @tuning == old @tuning
-  claim @low is none or (@low is some(start) and start > low)
+  claim @unsieved_from is none or (@unsieved_from is some(next_start) and next_start > start)
   claim @most_left() <= (old self).most_left()
 
   turns = min(max(2 * @segment.turn_count(), @tuning.first_segment), @tuning.max_segment)
-  high = u64(min((i128(low / turn_size) + turns) * turn_size - 1, @high))
-  @low = if high < @high { high + 1 } else { none }
-  @segment.reset(low, high)
+  last = u64(min((i128(start / turn_size) + turns) * turn_size - 1, @high))
+  @unsieved_from = if last < @high { last + 1 } else { none }
+  @segment.reset(start, last)
   @cursor = 0
 
   affordable = min(i128(@segment.turn_count()) * @tuning.depth_per_turn, @tuning.max_depth)
-  depth = u32(min(high.isqrt(), affordable))
+  depth = u32(min(last.isqrt(), affordable))
   find_primes_to(edit @known, depth, @tuning.max_depth)
   cross_off_all(edit @segment, @known, depth, @tuning.block)
 

@@ -14,14 +14,19 @@ fn tiny_tuning(max_segment: u8, block: u8, max_depth: u8) -> Tuning {
 
 test "any tuning finds the primes that trial division does" (low: u16, sizes: (u8, u8, u8)) {
   high = u64(low) + 4000
-  sieve = Primes { low: u64(low), high, tuning: tiny_tuning(sizes.0, sizes.1, sizes.2) }
+  sieve = Primes { unsieved_from: u64(low), high, tuning: tiny_tuning(sizes.0, sizes.1, sizes.2) }
   expect sieve.list() == plain.primes_between(low, high)
 }
 
 test "at each step, a range's answers are about the primes left" (low: u16, sizes: (u8, u8, u8)) {
   start = each(u64(low % 8), u64(low))
   high = start + 300
-  var sieve = Primes { low: start, high, tuning: tiny_tuning(sizes.0 % 8, sizes.1, sizes.2) }
+  var sieve = Primes {
+    unsieved_from: start,
+    high,
+    tuning: tiny_tuning(sizes.0 % 8, sizes.1, sizes.2),
+  }
+
   all = plain.primes_between(start, high)
 
   // The last step is after it has returned none.
@@ -35,12 +40,13 @@ test "at each step, a range's answers are about the primes left" (low: u16, size
 
 test "the square of the first prime past the depth isn't taken for a prime" {
   tuning = tiny_tuning(255, 255, u8(each(0..45)))
-  expect Primes { low: 0, high: 2500, tuning }.list() == plain.primes_between(0, 2500)
+  expect Primes { unsieved_from: 0, high: 2500, tuning }.list() == plain.primes_between(0, 2500)
 }
 
 test "memory stays within the tuning's limits, up to the last number" (sizes: (u8, u8, u8)) {
   tuning = tiny_tuning(sizes.0, sizes.1, sizes.2)
-  var sieve = Primes { low: u64.max_value() - 1000, high: u64.max_value(), tuning }, count = 0
+  var sieve = Primes { unsieved_from: u64.max_value() - 1000, high: u64.max_value(), tuning }
+  var count = 0
   while sieve.next() is not none {
     count += 1
     expect sieve.segment.turn_count() <= tuning.max_segment
@@ -63,7 +69,7 @@ test "at the real settings, the largest segments and the deepest table take unde
   var sieve = between(1 << 63, u64.max_value())
   allocated = sim.bytes_allocated(() => {
     for _ in 0..18 {
-      sieve.sieve_segment(sieve.low else panic("the range is far wider"))
+      sieve.sieve_segment(sieve.unsieved_from else panic("the range is far wider"))
     }
   })
 
