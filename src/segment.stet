@@ -8,6 +8,13 @@ part proofs/segment, proofs/crossing_off
 import ./proofs/divisibility
 
 pub const turn_size = 30
+pub const bits_per_turn = 8
+
+// The least prime that has a bit. 2, 3 and 5 have none.
+pub const least_prime: u64 = 7
+
+// The turn that the largest u64 is in.
+pub const last_turn = Int(u64.max_value() / turn_size)
 
 // The numbers that a byte's bits stand for, within its turn.
 const spokes: [u8; 8] = [1, 7, 11, 13, 17, 19, 23, 29]
@@ -33,7 +40,7 @@ const landings: List<Landings> = List.filled_by(turn_size, n => {
 // Zeros after the last turn, so that any turn can be read as the start of a word.
 pub const padding = 8
 
-type Turn = Int where 0 <= it <= Int(u64.max_value() / turn_size)
+type Turn = Int where 0 <= it <= last_turn
 
 // A new one is empty.
 pub type Segment {
@@ -95,7 +102,7 @@ pub inline fn Segment.next(self, edit cursor: Int) -> u64? {
   proved require cursor >= 0
   claim cursor >= old cursor
   claim if result is some(n) {
-    @low <= n <= @high and old cursor < cursor <= 8 * @turn_count()
+    @low <= n <= @high and old cursor < cursor <= bits_per_turn * @turn_count()
   }
 
   claim if result is some(n) { @has_ahead(old cursor, n) }
@@ -109,7 +116,7 @@ pub inline fn Segment.next(self, edit cursor: Int) -> u64? {
 
   while @bytes.le64(cursor >> 3) is some(word) {
     invariant every other: u64 { @has_ahead(cursor, other) == @has_ahead(old cursor, other) }
-    decreases 8 * @bytes.size - cursor
+    decreases bits_per_turn * @bytes.size - cursor
 
     bits = word >> (cursor & 7)
     if bits == 0 {
@@ -140,7 +147,7 @@ pub fn Segment.will_give(self, cursor: Int, n: u64) -> Bool {
   if n < @low or n > @high { return false }
   spoke = spokes.find(u8(n % turn_size)) else return false
   turn = Int(n / turn_size) - @first_turn
-  8 * turn + spoke >= cursor and (@bytes[turn] >> spoke) & 1 == 1
+  bits_per_turn * turn + spoke >= cursor and (@bytes[turn] >> spoke) & 1 == 1
 }
 
 // Whether crossing off a prime in the turns from..to removes n. Any multiple in the same turn as
@@ -155,7 +162,7 @@ pub spec fn Segment.is_hit(self, n: u64, prime: Int, from: Int, to: Int) -> Bool
 
 // Crosses off a prime's multiples, from its square on, in the segment's turns from..to.
 pub fn Segment.cross_off(edit self, prime: u32, from: Int, to: Int) {
-  require prime >= 7 and 0 <= from and to <= @turn_count()
+  require prime >= least_prime and 0 <= from and to <= @turn_count()
   claim @turn_count() == (old self).turn_count() and @low == old @low
   claim @high == old @high
   claim every n: u64 {

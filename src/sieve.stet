@@ -13,7 +13,7 @@ import ./definitions { is_probable_prime, is_true_prime, twelve_bases_suffice }
 import ./primality
 import ./proofs/divisibility
 import ./proofs/fermat
-import ./segment { Segment, padding, turn_size }
+import ./segment { Segment, bits_per_turn, last_turn, least_prime, padding, turn_size }
 
 // A size in turns, which take a byte each.
 type Turns = u32 where it > 0
@@ -45,7 +45,7 @@ pub type Primes {
   // The primes from 7 up, which segments are sieved by.
   known: Segment = Segment(),
   tuning: Tuning = Tuning {},
-} where known.low >= 7 and segment.low >= 7 and cursor >= 0
+} where known.low >= least_prime and segment.low >= least_prime and cursor >= 0
   claim @segment.turn_count() <= @tuning.max_segment and is_within_depth(@known, @tuning.max_depth)
   claim has_primes_to(@known, @known.high)
   claim every n: u64 {
@@ -63,19 +63,22 @@ pub spec fn Primes.awaits(self, n: u64) -> Bool {
   @segment.has_ahead(@cursor, n) or (@unsieved_from is some(start) and start <= n <= @high)
 }
 
-// A bound on how many more primes it can give: one for each bit that's still to be read, up to the
-// top of a u64, and some for 2, 3 and 5.
+// A bound on how many more primes it can give, which falls with each one. A prime takes up a bit of
+// this segment or of a later one, unless it's too small to have a bit.
 //
 // This is what keeps a count from overflowing. A caller's build can only use it while it's short,
 // and isn't a spec function. test/importer.sh checks that it does.
 fn Primes.most_left(self) -> Int {
+  unread_bits = max(bits_per_turn * @segment.turn_count() - @cursor, 0)
   unsieved = if @unsieved_from is some(start) {
-    8 * Int(u64.max_value() / turn_size - start / turn_size + 1) + Int(7 - min(start, 7))
+    turns_to_top = last_turn - Int(start / turn_size) + 1
+    numbers_too_small = Int(least_prime - min(start, least_prime))
+    bits_per_turn * turns_to_top + numbers_too_small
   } else {
     0
   }
 
-  unsieved + max(8 * @segment.turn_count() - @cursor, 0)
+  unread_bits + unsieved
 }
 
 // The same bound, for a caller's `decreases`.
@@ -142,7 +145,7 @@ pub Primes is Iterator {
       if start > @high { return none }
 
       // A segment has no bits for 2, 3 and 5.
-      if start < 7 {
+      if start < least_prime {
         @unsieved_from = start + 1
         if start is 2 | 3 | 5 { return start }
       } else {
@@ -219,7 +222,7 @@ pub fn Primes.count(take self) -> Int {
 
 // Replaces the segment, which has been read to its end, with the next one.
 fn Primes.sieve_segment(edit self, start: u64) {
-  require 7 <= start <= @high and @unsieved_from == start
+  require least_prime <= start <= @high and @unsieved_from == start
   proved require every n: u64 { not @segment.has_ahead(@cursor, n) }
   claim only_drops_composites(old self, self) and @tuning == old @tuning
   claim @unsieved_from is none or (@unsieved_from is some(next_start) and next_start > start)
@@ -246,21 +249,21 @@ fn Primes.sieve_segment(edit self, start: u64) {
 }
 
 fn find_primes_to(edit known: Segment, depth: u32, max_depth: u32) {
-  require known.low >= 7
+  require known.low >= least_prime
   proved require has_primes_to(known, known.high)
   proved require depth <= max_depth and is_within_depth(known, max_depth)
-  claim known.low >= 7
+  claim known.low >= least_prime
   claim has_primes_to(known, max(depth, known.high))
   claim is_within_depth(known, max_depth)
 
-  if depth < 7 or depth <= known.high { return }
+  if depth < least_prime or depth <= known.high { return }
 
   // Doubling keeps the work of starting over in proportion to the final depth.
-  known.reset(7, max(depth, min(2 * known.high, max_depth)))
+  known.reset(least_prime, max(depth, min(2 * known.high, max_depth)))
   root = known.high.isqrt()
   var cursor = 0
   while known.next(edit cursor) is some(prime) and prime <= root {
-    decreases 8 * (known.turn_count() + 8) - cursor
+    decreases bits_per_turn * known.turn_count() - cursor
 
     known.cross_off(u32(prime), 0, known.turn_count())
   }
@@ -268,7 +271,7 @@ fn find_primes_to(edit known: Segment, depth: u32, max_depth: u32) {
 
 // Crosses off the multiples of the known primes that are no more than `depth`.
 fn cross_off_all(edit segment: Segment, known: Segment, depth: u32, block: Turns) {
-  require known.low >= 7
+  require known.low >= least_prime
   proved require has_primes_to(known, depth)
   claim keeps_primes(old segment, segment)
   claim every n: u64 {

@@ -4,7 +4,7 @@ part of sieve
 
 spec fn has_primes_to(known: Segment, depth: Int) -> Bool {
   every n: u64 {
-    if 7 <= n <= depth and is_true_prime(n) { known.has(n) }
+    if least_prime <= n <= depth and is_true_prime(n) { known.has(n) }
   }
 }
 
@@ -45,11 +45,11 @@ spec fn catcher(n: u64) -> u64 {
 
 // Whether n is a composite that sieving to this depth is sure to cross off.
 spec fn is_caught(n: u64, depth: Int) -> Bool {
-  7 <= catcher(n) <= depth and is_true_prime(catcher(n)) and not is_true_prime(n)
+  least_prime <= catcher(n) <= depth and is_true_prime(catcher(n)) and not is_true_prime(n)
 }
 
 proof fn hits_composites(segment: Segment, prime: u64, from: Int, to: Int) {
-  require prime >= 7
+  require prime >= least_prime
   claim every n: u64 {
     if segment.is_hit(n, prime, from, to) { not is_true_prime(n) }
   }
@@ -64,7 +64,7 @@ proof fn hits_composites(segment: Segment, prime: u64, from: Int, to: Int) {
 }
 
 proof fn survivor_is_prime(n: u64, depth: Int) {
-  require n >= 7, n % 2 != 0, n % 3 != 0, n % 5 != 0
+  require n >= least_prime, n % 2 != 0, n % 3 != 0, n % 5 != 0
   require depth >= 0, n <= depth * (depth + 2), not is_caught(n, depth)
   claim is_true_prime(n)
 
