@@ -16,8 +16,11 @@ const odd_bases: [u64; 11] = [3, 5, 7, 11, 13, 17, 19, 23, 29, 31, 37]
 
 pub fn is_prime(n: u64) -> Bool {
   claim terminates
-  claim if result { n >= 2 }
   claim result == is_probable_prime(n)
+
+  // That implies this, but a caller's guards can't use a claim that names a spec function. This
+  // form lets a caller divide by a number that was accepted, as a range's primes may have been.
+  claim if result { n >= 2 }
 
   if n < 2 { return false }
   if n % 2 == 0 { return n == 2 }

@@ -159,8 +159,10 @@ pub Primes is Iterator {
 // Iterator's methods, which would go through every prime. A caller may pass `x` by that name.
 pub fn Primes.has(self, x: u64) -> Bool {
   claim terminates
-  claim if result { x >= 2 }
   claim result == (@awaits(x) and is_probable_prime(x))
+
+  // That implies this, but names spec functions. This form lets a caller divide by x.
+  claim if result { x >= 2 }
 
   is_unsieved = @unsieved_from is some(start) and start <= x <= @high
   (is_unsieved or @segment.will_give(@cursor, x)) and primality.is_prime(x)
@@ -170,11 +172,13 @@ pub fn Primes.has(self, x: u64) -> Bool {
 // crosses one gap between primes at most.
 pub fn Primes.last(self) -> u64? {
   claim terminates
-  claim if result is some(prime) { prime >= 2 }
   claim if result is some(prime) { @has(prime) }
   claim every n: u64 {
     if @has(n) { result is some(prime) and n <= prime }
   }
+
+  // The first of those implies this, but a caller's guards need this form to divide by the prime.
+  claim if result is some(prime) { prime >= 2 }
 
   var cursor = @cursor
   least = try (@segment.next(edit cursor) else @unsieved_from)
