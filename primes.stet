@@ -7,8 +7,8 @@ must not panic
 
 import ./src/arithmetic
 import ./src/definitions {
-  Choice, are_allowed, are_from, coprime_count, fits, has_divisors_once, is_as_good, is_ascending,
-  is_choice, is_first_bad_radix, is_probable_prime, is_true_prime, twelve_bases_suffice,
+  Choice, are_allowed, are_from, coprime_count, fits, has_divisors_once, is_as_good, is_choice,
+  is_first_bad_radix, is_probable_prime, is_strictly_ascending, is_true_prime, twelve_bases_suffice,
 }
 import ./src/factoring
 import ./src/lengths
@@ -181,7 +181,7 @@ pub fn totient(n: u64) -> u64 fails Zero {
 fn checked_radices(radices: [u64]) -> List<stages.Radix> fails BadRadix {
   claim fails == not are_allowed(radices)
   claim if fails BadRadix { radix } { is_first_bad_radix(radix, radices) }
-  claim if succeeds { are_allowed(result) and is_ascending(result) }
+  claim if succeeds { are_allowed(result) and is_strictly_ascending(result) }
   claim if succeeds { are_from(result, radices) and are_from(radices, result) }
   claim if succeeds {
     every length: u64 { fits(length, result) == fits(length, radices) }
@@ -193,7 +193,7 @@ fn checked_radices(radices: [u64]) -> List<stages.Radix> fails BadRadix {
 
   var distinct = List<stages.Radix>()
   for radix in u64(2)..=32 {
-    invariant is_ascending(distinct) and every earlier in distinct { earlier < radix }
+    invariant is_strictly_ascending(distinct) and every earlier in distinct { earlier < radix }
 
     if radices.has(radix) { distinct.push(radix) }
   }

@@ -1,13 +1,13 @@
 // Claims that span several of the package's calls. Nothing imports this file.
 
 import ./primes
-import ./src/definitions { is_ascending, is_true_prime, twelve_bases_suffice }
+import ./src/definitions { is_strictly_ascending, is_true_prime, twelve_bases_suffice }
 
 // What a `for` over a range sees, wherever the range has got to.
 fn take_the_rest(take range: primes.Primes) -> List<u64> {
   claim terminates
   claim every n in result { range.awaits(n) and primes.is_prime(n) }
-  claim is_ascending(result)
+  claim is_strictly_ascending(result)
   claim every n: u64 {
     if range.awaits(n) and is_true_prime(n) { result.has(n) }
   }
@@ -16,7 +16,7 @@ fn take_the_rest(take range: primes.Primes) -> List<u64> {
   var seen = List<u64>()
   for prime in take range {
     invariant every n in seen { whole.awaits(n) and primes.is_prime(n) }
-    invariant is_ascending(seen)
+    invariant is_strictly_ascending(seen)
     invariant every n: u64 {
       if _rest.awaits(n) {
         whole.awaits(n) and (seen.is_empty() or seen[seen.size - 1] < n)

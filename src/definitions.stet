@@ -92,15 +92,19 @@ pub spec fn are_from(stages: [u64], radices: [u64]) -> Bool {
   every stage in stages { radices.has(stage) }
 }
 
-// Each is at least as large as the one before it.
-pub spec fn are_in_order(stages: [u64]) -> Bool {
-  every j in 0..stages.size {
-    every i in 0..j { stages[i] <= stages[j] }
+// Each is at least as large as the one before it. Throughout the package, ascending allows repeats.
+//
+// std's `is_sorted` means the same, and the public calls' claims use it, since callers know it. But
+// it's ordinary code, with a limit on a list's size, so it can't be asked of a `Choice` or of any
+// other list that a proof makes up.
+pub spec fn is_ascending(list: [u64]) -> Bool {
+  every j in 0..list.size {
+    every i in 0..j { list[i] <= list[j] }
   }
 }
 
-// Each is larger than the one before it.
-pub spec fn is_ascending(list: [u64]) -> Bool {
+// Ascending, with no repeats.
+pub spec fn is_strictly_ascending(list: [u64]) -> Bool {
   every j in 0..list.size {
     every i in 0..j { list[i] < list[j] }
   }
@@ -118,10 +122,10 @@ pub spec fn is_choice(stages: [u64], length: Int, radices: [u64]) -> Bool {
 pub spec fn is_as_good(stages: [u64], other: [u64]) -> Bool {
   if product(stages) != product(other) { return product(stages) > product(other) }
   if stages.size != other.size { return stages.size < other.size }
-  not are_in_order(other) or wins_tie(stages, other)
+  not is_ascending(other) or wins_tie(stages, other)
 }
 
-// Both lists are in order, and of one size. The first has the smaller largest stage, or else the
+// Both lists are ascending, and of one size. The first has the smaller largest stage, or else the
 // smaller second largest, and so on, or else they're the same.
 pub spec fn wins_tie(a: [u64], b: [u64]) -> Bool {
   a_last = a.last() else return true

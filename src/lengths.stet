@@ -5,7 +5,7 @@
 
 part proofs/lengths
 
-import ./definitions { are_allowed, fits, is_ascending }
+import ./definitions { are_allowed, fits, is_strictly_ascending }
 import ./proofs/fitting
 import ./stages { Radix }
 
@@ -62,7 +62,7 @@ pub fn pad_even(n: u64, radices: [Radix]) -> u64? {
 
 // Returns the least u64 that's n or more, and is one of the firsts times one of the seconds.
 fn least_pair(n: u64, firsts: [u64], seconds: [u64]) -> u64? {
-  proved require is_ascending(firsts)
+  proved require is_strictly_ascending(firsts)
   claim if result is some(length) { length >= n and has_pair(firsts, seconds, length, length) }
   claim every other: u64 {
     if has_pair(firsts, seconds, n, other) { result is some(length) and length <= other }
@@ -125,7 +125,7 @@ fn is_in_first_group(radix: u64) -> Bool { radix is not 13 | 17 | 19 | 23 | 26 |
 
 fn halves(n: u64, radices: [u64]) -> (List<u64>, List<u64>) {
   proved require are_allowed(radices)
-  claim is_ascending(result.0)
+  claim is_strictly_ascending(result.0)
   claim every first in result.0 { fits(first, radices) }
   claim every second in result.1 { fits(second, radices) }
 
@@ -162,8 +162,8 @@ fn halves(n: u64, radices: [u64]) -> (List<u64>, List<u64>) {
 // `at` is the position of the first product that the radix takes past all those found so far.
 data Cursor { radix: u64, at: Size }
 
-// Returns the radices' products in ascending order, from 1 to the first that's n or more, or else
-// to the last that a u64 holds. This is Dijkstra's way of listing the Hamming numbers.
+// Returns the radices' products once each and ascending, from 1 to the first that's n or more, or
+// else to the last that a u64 holds. This is Dijkstra's way of listing the Hamming numbers.
 fn products_reaching(n: u64, radices: [u64]) -> List<u64> {
   proved require are_allowed(radices)
   claim terminates

@@ -3,7 +3,8 @@
 part proofs/stages
 
 import ./definitions {
-  Choice, are_from, are_in_order, has_divisors_once, is_as_good, is_ascending, is_choice, wins_tie,
+  Choice, are_from, has_divisors_once, is_as_good, is_ascending, is_choice, is_strictly_ascending,
+  wins_tie,
 }
 import ./products { product }
 
@@ -14,12 +15,12 @@ pub type Radix = u64 where 2 <= it <= 32
 pub data Cover { stages: List<u64>, length: u64 } where length > 0
 
 // Returns the greatest of the divisors that fits, with its best stages. It takes all of a length's
-// divisors, and both lists are in ascending order.
+// divisors, and both lists are strictly ascending.
 //
 // Taking the largest stage off a divisor's best stages leaves the best ones for a smaller divisor,
 // so each is worked out from those before it.
 pub fn best_cover(divisors: [u64], radices: [Radix]) -> Cover {
-  proved require is_ascending(radices)
+  proved require is_strictly_ascending(radices)
   claim is_way(result.stages, result.length, radices)
   claim result.length == 1 or divisors.has(result.length)
   claim if are_all_divisors(divisors) { is_best_cover(result, divisors, radices) }
@@ -55,7 +56,7 @@ pub fn best_cover(divisors: [u64], radices: [Radix]) -> Cover {
 // Tries each radix as the largest stage. Only fewer stages displace an earlier try, so a tie goes
 // to the smaller radix.
 fn best_stages(length: u64, radices: [Radix], best: Map<u64, List<u64>>) -> List<u64>? {
-  proved require is_ascending(radices)
+  proved require is_strictly_ascending(radices)
   proved require has_ways(best, radices)
   claim if result is some(stages) { is_way(stages, length, radices) }
   claim every radix in radices { beats_try(result, radix, length, best) }

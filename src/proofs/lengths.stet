@@ -17,18 +17,18 @@ spec fn is_placed(cursor: Cursor, found: [u64]) -> Bool {
 }
 
 proof fn step_places(cursor: Cursor, found: [u64], next: u64) {
-  require is_ascending(found), is_placed(cursor, found)
+  require is_strictly_ascending(found), is_placed(cursor, found)
   require found[found.size - 1] < next <= multiple_at(cursor, found)
   claim if multiple_at(cursor, found) == next {
     (found + [next])[cursor.at + 1] * cursor.radix > next
   }
 }
 
-// The list has the lengths that fit, in order, from 1 up to its last.
+// The list has the lengths that fit, strictly ascending, from 1 up to its last.
 spec fn lists_products(found: [u64], radices: [u64]) -> Bool {
   found.size > 0
     and found[0] == 1
-    and is_ascending(found)
+    and is_strictly_ascending(found)
     and (every length in found { fits(length, radices) })
     and every length: u64 {
       if length <= found[found.size - 1] and fits(length, radices) { found.has(length) }
@@ -106,7 +106,7 @@ proof fn pair_is_listed(
 }
 
 proof fn order_is_kept(firsts: [u64], second: u64) {
-  require is_ascending(firsts)
+  require is_strictly_ascending(firsts)
   claim every j in 0..firsts.size {
     every i in 0..j { firsts[i] * second <= firsts[j] * second }
   }

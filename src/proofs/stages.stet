@@ -4,7 +4,7 @@ part of stages
 
 // The stages are radices, in ascending order, and multiply to the length.
 spec fn is_way(stages: [u64], length: Int, radices: [u64]) -> Bool {
-  are_in_order(stages) and are_from(stages, radices) and product(stages) == length
+  is_ascending(stages) and are_from(stages, radices) and product(stages) == length
 }
 
 spec fn has_ways(best: Map<u64, List<u64>>, radices: [u64]) -> Bool {
@@ -45,7 +45,7 @@ spec fn beats_try(found: List<u64>?, radix: u64, length: u64, best: Map<u64, Lis
 spec fn inserted(stages: [u64], stage: u64) -> [u64] {
   claim result.size == stages.size + 1 and product(result) == product(stages) * stage
   claim every item in result { item == stage or stages.has(item) }
-  claim if are_in_order(stages) { are_in_order(result) }
+  claim if is_ascending(stages) { is_ascending(result) }
 
   end = stages.size - 1
   if end < 0 or stages[end] <= stage {
@@ -95,9 +95,9 @@ proof fn search_beats(
   }
 }
 
-// The list is in order, and has every divisor of each number in it.
+// The list is ascending, and has every divisor of each number in it.
 pub spec fn are_all_divisors(divisors: [u64]) -> Bool {
-  are_in_order(divisors) and every divisor in divisors {
+  is_ascending(divisors) and every divisor in divisors {
     divisor > 0 and every smaller: u64 {
       if smaller > 0 and divisor % smaller == 0 { divisors.has(smaller) }
     }
@@ -158,9 +158,9 @@ pub spec fn is_best_cover(cover: Cover, divisors: [u64], radices: [u64]) -> Bool
   }
 }
 
-// Returns the stages in order.
+// Returns the stages in ascending order.
 spec fn ordered(stages: [u64]) -> [u64] {
-  claim result.size == stages.size and product(result) == product(stages) and are_in_order(result)
+  claim result.size == stages.size and product(result) == product(stages) and is_ascending(result)
   claim every item in result { stages.has(item) }
 
   last = stages.last() else return []
@@ -172,7 +172,7 @@ proof fn cover_beats(cover: Cover, divisors: [u64], length: u64, radices: [u64],
   require product(cover.stages) == cover.length, is_choice(other, length, radices)
   claim is_as_good(cover.stages, other)
 
-  spec way = Choice { stages: if are_in_order(other) { other } else { ordered(other) } }
+  spec way = Choice { stages: if is_ascending(other) { other } else { ordered(other) } }
   spec divisor = u64(product(other))
   prove divisors.has(divisor) and is_way(way.stages, divisor, radices)
 }
@@ -185,7 +185,7 @@ pub proof fn cover_is_best(
   distinct: [u64],
   radices: [u64],
 ) {
-  require length > 0, has_divisors_once(divisors, length), are_in_order(divisors)
+  require length > 0, has_divisors_once(divisors, length), is_ascending(divisors)
   require every divisor in divisors { divisor > 0 and length % divisor == 0 }
   require are_from(radices, distinct), product(cover.stages) == cover.length
   require if are_all_divisors(divisors) { is_best_cover(cover, divisors, distinct) }
