@@ -16,6 +16,7 @@ import ./src/primality
 import ./src/products { product }
 import ./src/proofs/fermat
 import ./src/proofs/fitting
+import ./src/radix { Radix }
 import ./src/sieve
 import ./src/stages
 
@@ -178,7 +179,7 @@ pub fn totient(n: u64) -> u64 fails Zero {
 }
 
 // Returns each radix once, in ascending order.
-fn checked_radices(radices: [u64]) -> List<stages.Radix> fails BadRadix {
+fn checked_radices(radices: [u64]) -> List<Radix> fails BadRadix {
   claim fails == not are_allowed(radices)
   claim if fails BadRadix { radix } { is_first_bad_radix(radix, radices) }
   claim if succeeds { are_allowed(result) and is_strictly_ascending(result) }
@@ -191,7 +192,7 @@ fn checked_radices(radices: [u64]) -> List<stages.Radix> fails BadRadix {
     if radix < 2 or radix > 32 { fail BadRadix { radix } }
   }
 
-  var distinct = List<stages.Radix>()
+  var distinct = List<Radix>()
   for radix in u64(2)..=32 {
     invariant is_strictly_ascending(distinct) and every earlier in distinct { earlier < radix }
 

@@ -5,13 +5,12 @@
 
 part proofs/lengths
 
-import ./definitions { are_allowed, fits, is_strictly_ascending }
+import ./definitions { fits, is_strictly_ascending }
 import ./proofs/fitting
-import ./stages { Radix }
+import ./radix { Radix }
 
 // Returns the least length that fits and is n or more.
-pub fn pad(n: u64, radices: [u64]) -> u64? {
-  proved require are_allowed(radices)
+pub fn pad(n: u64, radices: [Radix]) -> u64? {
   claim if result is some(length) { length >= n and fits(length, radices) }
   claim every other: u64 {
     if other >= n and fits(other, radices) { result is some(length) and length <= other }
@@ -25,7 +24,6 @@ pub fn pad(n: u64, radices: [u64]) -> u64? {
 // Returns the least even length that fits and is n or more. Each even length is an even radix times
 // a length that fits, so this pads what each even radix leaves of n, from the same two lists.
 pub fn pad_even(n: u64, radices: [Radix]) -> u64? {
-  proved require are_allowed(radices)
   claim if result is some(length) { length >= n and length % 2 == 0 and fits(length, radices) }
   claim every other: u64 {
     if other >= n and other % 2 == 0 and fits(other, radices) {
@@ -91,8 +89,7 @@ fn least_pair(n: u64, firsts: [u64], seconds: [u64]) -> u64? {
 }
 
 // Returns the greatest length that fits and is n or less.
-pub fn trim(n: u64, radices: [u64]) -> u64? {
-  proved require are_allowed(radices)
+pub fn trim(n: u64, radices: [Radix]) -> u64? {
   claim if result is some(length) { length <= n and fits(length, radices) }
   claim every other: u64 {
     if other <= n and fits(other, radices) { result is some(length) and length >= other }
@@ -123,8 +120,7 @@ pub fn trim(n: u64, radices: [u64]) -> u64? {
 // keeps each list under 400,000 products.
 fn is_in_first_group(radix: u64) -> Bool { radix is not 13 | 17 | 19 | 23 | 26 | 29 | 31 }
 
-fn halves(n: u64, radices: [u64]) -> (List<u64>, List<u64>) {
-  proved require are_allowed(radices)
+fn halves(n: u64, radices: [Radix]) -> (List<u64>, List<u64>) {
   claim is_strictly_ascending(result.0)
   claim every first in result.0 { fits(first, radices) }
   claim every second in result.1 { fits(second, radices) }
@@ -164,8 +160,7 @@ data Cursor { radix: u64, at: Size }
 
 // Returns the radices' products once each and ascending, from 1 to the first that's n or more, or
 // else to the last that a u64 holds. This is Dijkstra's way of listing the Hamming numbers.
-fn products_reaching(n: u64, radices: [u64]) -> List<u64> {
-  proved require are_allowed(radices)
+fn products_reaching(n: u64, radices: [Radix]) -> List<u64> {
   claim terminates
   claim lists_products(result, radices)
   claim reaches(result, n, radices)

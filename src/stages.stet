@@ -7,9 +7,7 @@ import ./definitions {
   wins_tie,
 }
 import ./products { product }
-
-// The range is in the type, so that no caller has to prove that dividing by one is safe.
-pub type Radix = u64 where 2 <= it <= 32
+import ./radix { Radix }
 
 // Some stages, and the length that they multiply to.
 pub data Cover { stages: List<u64>, length: u64 } where length > 0
