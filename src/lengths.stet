@@ -58,6 +58,18 @@ pub fn pad_even(n: u64, radices: [Radix]) -> u64? {
   least
 }
 
+// Returns the greatest length that fits and is n or less.
+pub fn trim(n: u64, radices: [Radix]) -> u64? {
+  claim if result is some(length) { length <= n and fits(length, radices) }
+  claim every other: u64 {
+    if other <= n and fits(other, radices) { result is some(length) and length >= other }
+  }
+
+  (firsts, seconds) = halves(n, radices)
+  proof pairs_fit(firsts, seconds, radices)
+  greatest_pair(n, firsts, seconds)
+}
+
 // Returns the least u64 that's n or more, and is one of the firsts times one of the seconds.
 fn least_pair(n: u64, firsts: [u64], seconds: [u64]) -> u64? {
   proved require is_strictly_ascending(firsts)
@@ -88,17 +100,16 @@ fn least_pair(n: u64, firsts: [u64], seconds: [u64]) -> u64? {
   least
 }
 
-// Returns the greatest length that fits and is n or less.
-pub fn trim(n: u64, radices: [Radix]) -> u64? {
-  claim if result is some(length) { length <= n and fits(length, radices) }
+// Returns the greatest number that's n or less, and is one of the firsts times one of the seconds.
+fn greatest_pair(n: u64, firsts: [u64], seconds: [u64]) -> u64? {
+  proved require is_strictly_ascending(firsts)
+  claim if result is some(length) { length <= n and has_pair(firsts, seconds, length, length) }
   claim every other: u64 {
-    if other <= n and fits(other, radices) { result is some(length) and length >= other }
+    if has_pair(firsts, seconds, other, n) { result is some(length) and length >= other }
   }
 
-  (firsts, seconds) = halves(n, radices)
   var greatest: u64? = none
   for done, second in seconds {
-    invariant if greatest is some(length) { length <= n and fits(length, radices) }
     invariant every j in 0..done {
       every first in firsts {
         if first * seconds[j] <= n { greatest is some(length) and length >= first * seconds[j] }
@@ -106,9 +117,10 @@ pub fn trim(n: u64, radices: [Radix]) -> u64? {
     }
 
     end = firsts.partition_point(first => first.checked_mul(second) is some(length) and length <= n)
+
+    // The products are in order as the firsts are, so the search finds the greatest.
     proof order_is_kept(firsts, second)
     if end > 0 and firsts[end - 1].checked_mul(second) is some(length) {
-      proof fitting.product_fits(firsts[end - 1], second, radices)
       greatest = max(greatest else length, length)
     }
   }
