@@ -16,7 +16,7 @@ pub fn pad(n: u64, radices: [Radix]) -> u64? {
     if other >= n and fits(other, radices) { result is some(length) and length <= other }
   }
 
-  (firsts, seconds) = halves(n, radices)
+  GroupProducts { firsts, seconds } = group_products(n, radices)
   proof pairs_fit(firsts, seconds, radices)
   least_pair(n, firsts, seconds)
 }
@@ -31,7 +31,7 @@ pub fn pad_even(n: u64, radices: [Radix]) -> u64? {
     }
   }
 
-  (firsts, seconds) = halves(n, radices)
+  GroupProducts { firsts, seconds } = group_products(n, radices)
   var least: u64? = none
   for done, radix in radices {
     invariant if least is some(length) { length >= n and length % 2 == 0 and fits(length, radices) }
@@ -65,7 +65,7 @@ pub fn trim(n: u64, radices: [Radix]) -> u64? {
     if other <= n and fits(other, radices) { result is some(length) and length >= other }
   }
 
-  (firsts, seconds) = halves(n, radices)
+  GroupProducts { firsts, seconds } = group_products(n, radices)
   proof pairs_fit(firsts, seconds, radices)
   greatest_pair(n, firsts, seconds)
 }
@@ -128,18 +128,25 @@ fn greatest_pair(n: u64, firsts: [u64], seconds: [u64]) -> u64? {
   greatest
 }
 
-// Any grouping gives the same answers. This one puts the primes up to 11 in the first group, which
-// keeps each list under 400,000 products.
+// Any grouping gives the same answers. This one puts a radix in the first group if it has no prime
+// factor above 11, which keeps each list under 400,000 products. So 26 goes with 13, since it would
+// bring a sixth prime into the first group, and make that list three times as long.
 fn is_in_first_group(radix: u64) -> Bool { radix is not 13 | 17 | 19 | 23 | 26 | 29 | 31 }
 
-fn halves(n: u64, radices: [Radix]) -> (List<u64>, List<u64>) {
-  claim is_strictly_ascending(result.0)
-  claim every first in result.0 { fits(first, radices) }
-  claim every second in result.1 { fits(second, radices) }
+// The products of the first group's radices, and those of the second's.
+data GroupProducts { firsts: List<u64>, seconds: List<u64> }
+
+// Lists each group's products, as far as a search near n needs them.
+fn group_products(n: u64, radices: [Radix]) -> GroupProducts {
+  claim is_strictly_ascending(result.firsts)
+  claim every first in result.firsts { fits(first, radices) }
+  claim every second in result.seconds { fits(second, radices) }
 
   // Each length that fits is a pair's product, or else some pair's is between it and n.
   claim every length: u64 {
-    if fits(length, radices) { has_pair(result.0, result.1, min(n, length), length) }
+    if fits(length, radices) {
+      has_pair(result.firsts, result.seconds, min(n, length), length)
+    }
   }
 
   first_group = radices.filter(radix => is_in_first_group(radix))
@@ -164,7 +171,7 @@ fn halves(n: u64, radices: [Radix]) -> (List<u64>, List<u64>) {
     pair_is_listed(u64(a), u64(b), n, firsts, seconds, first_group, second_group)
   }
 
-  (firsts, seconds)
+  GroupProducts { firsts, seconds }
 }
 
 // `at` is the position of the first product that the radix takes past all those found so far.
