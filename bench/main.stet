@@ -1,5 +1,6 @@
 // Times each call on its hardest inputs. Build it with optimization, or it takes minutes.
 import primes
+import ../tests/inputs { every_radix, picked_by, scatter, top }
 
 fn time(label: Str, calls: Int, work: fn() -> Int) {
   start = Clock.monotonic()
@@ -63,13 +64,8 @@ fn time_transforms(label: Str, inputs: [u64], lists: [List<u64>]) {
   })
 }
 
-// Each bit of the mask picks one radix.
-fn radices_in(mask: u32) -> List<u64> {
-  List.filled_by(31, bit => u64(bit + 2)).filter(radix => ((mask >> Int(radix - 2)) & 1) == 1)
-}
-
 fn main() {
-  numbers = List.filled_by(100_000, i => u64(i + 1) *% 0x9e37_79b9_7f4a_7c15)
+  numbers = List.filled_by(100_000, i => scatter(u64(i + 1)))
   large_primes = numbers.map(n => prime_below(n | (1 << 63)))
   semiprimes = numbers[..2000].map(n => {
     prime_below((n >> 32) | (1 << 31)) * prime_below((n & 0xffff_ffff) | (1 << 31))
@@ -92,8 +88,8 @@ fn main() {
   time_range((1 << 52) - 600_000_000, 600_000_000)
   time_range(1 << 52, 600_000_000)
   time_range(10_000_000_000_000_000, 600_000_000)
-  time_range(u64.max_value() - 100_000_000, 100_000_000)
-  time_range(u64.max_value() - 1000, 1000)
+  time_range(top - 100_000_000, 100_000_000)
+  time_range(top - 1000, 1000)
   time_each("has, a 64-bit prime", large_primes, n => Int(primes.between(0, n).has(n)))
 
   // This is the end of the widest gap between two primes below 2^64, which is 1550.
@@ -103,15 +99,11 @@ fn main() {
 
   // The inputs are the largest number, the one with the most divisors, and the one with the most
   // that the radices can make.
-  tens = List.filled_by(1 << 15, mask => radices_in(u32(mask))).filter(list => list.size == 10)
+  tens = List.filled_by(1 << 15, mask => picked_by(u32(mask))).filter(list => list.size == 10)
   time_transforms("ten radices up to 16", [(1 << 32) - 1, 3_491_888_400, 3_632_428_800], tens)
 
   // Every radix, the primes alone, which take the most memory, and then with a quarter left out.
-  most = numbers[..100].map(n => radices_in(u32.wrap(n | (n >> 32))))
-  longest: List<u64> = [u64.max_value(), 18_401_055_938_125_660_800, 17_345_754_773_579_232_000]
-  time_transforms(
-    "any radices",
-    longest,
-    [radices_in(u32.max_value()), primes.between(2, 32).list()] + most,
-  )
+  most = numbers[..100].map(n => picked_by(u32.wrap(n | (n >> 32))))
+  longest: List<u64> = [top, 18_401_055_938_125_660_800, 17_345_754_773_579_232_000]
+  time_transforms("any radices", longest, [every_radix, primes.between(2, 32).list()] + most)
 }

@@ -1,5 +1,6 @@
 // Runs the package at sizes that are too slow for an ordinary test, with the sieve's real tuning.
 import primes
+import ../tests/inputs { every_radix, top }
 
 data Mismatch { what: Text }
 
@@ -55,16 +56,15 @@ fn main() {
   past_depth: u64 = 67_108_879 * 67_108_879
   compare_range(0, 10_000_000)
   compare_range(past_depth - 40_000_000, past_depth + 1_000_000)
-  compare_range(u64.max_value() - 10_000_000, u64.max_value())
+  compare_range(top - 10_000_000, top)
 
   // The first length has the most divisors that fit, so it's among the slowest to split.
-  every_radix = List.filled_by(31, i => u64(i + 2))
   for radices in [every_radix, primes.between(2, 32).list(), every_radix.filter(r => r > 16)] {
     compare_transforms(17_345_754_773_579_232_000, radices)
     compare_transforms(18_446_000_000_000_000_000, radices)
     compare_even(18_446_000_000_000_000_000, radices)
     compare_even(u64(27).pow(13), radices)  // This fits each list, and is odd.
-    compare_even(u64.max_value(), radices)
+    compare_even(top, radices)
   }
 
   // Rho is slowest on two primes of 32 bits.

@@ -1,4 +1,5 @@
 import primes { PrimePower, Zero }
+import ./inputs { scatter, top }
 import ./plain
 
 expect primes.factors(0) fails Zero {}
@@ -6,8 +7,8 @@ expect primes.prime_powers(0) fails Zero {}
 expect "{Zero {}}" == "zero has no prime factorisation"
 expect primes.factors(1).is_empty() and primes.prime_powers(1).is_empty()
 expect primes.factors(1 << 63) == List.filled(63, u64(2))
-expect primes.factors(u64.max_value()) == [3, 5, 17, 257, 641, 65_537, 6_700_417]
-expect primes.factors(u64.max_value() - 58) == [u64.max_value() - 58]
+expect primes.factors(top) == [3, 5, 17, 257, 641, 65_537, 6_700_417]
+expect primes.factors(top - 58) == [top - 58]
 expect primes.factors(4_294_967_291 * 4_294_967_279) == [4_294_967_279, 4_294_967_291]
 expect primes.factors(3_825_123_056_546_413_051) == [149_491, 747_451, 34_233_211]
 
@@ -29,7 +30,7 @@ test "a product has the factors of its parts" (a: u32, b: u32) {
 }
 
 test "any number's factors are primes that multiply back to it" (seed: u64) {
-  n = max(seed *% 0x9e37_79b9_7f4a_7c15, 1)
+  n = max(scatter(seed), 1)
   var product: u64 = 1, spelled_out = List<u64>(), previous: u64 = 0
   for power in primes.prime_powers(n) {
     expect primes.is_prime(power.prime) and power.prime > previous and power.exponent > 0

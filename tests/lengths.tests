@@ -1,9 +1,7 @@
 import primes { BadRadix }
 import sim
+import ./inputs { Radix, every_radix, hard_ten, picked_by, scatter, top, usual }
 import ./plain
-import ./radices { Radix, every_radix, picked_by, usual }
-
-const top = u64.max_value()
 
 expect primes.pad(10_007, usual) == 10_080
 expect primes.pad(44_100, usual) == 44_100
@@ -114,7 +112,7 @@ test "small numbers get the next even length that fits" (mask: u32) {
 test "numbers of every size get the nearest length that fits" (three: [Radix; 3], seed: u64) {
   radices = three.map(radix => u64(radix))
   all = plain.fitting_lengths(radices)
-  scattered = seed *% 0x9e37_79b9_7f4a_7c15
+  scattered = scatter(seed)
   fitting = all[Int(scattered % u64(all.size))]
   for n in [scattered >> Int(seed % 64), fitting - 1, fitting, fitting + 1, top] {
     expect primes.pad(n, radices) == all.filter(length => length >= n).min()
@@ -126,10 +124,9 @@ test "numbers of every size get the nearest length that fits" (three: [Radix; 3]
 
 // Listing the products up to 2^64 would give the same answers, at many times the cost.
 test "padding or trimming a number below 2^32 takes under 400 kB" {
-  radices: List<u64> = [2, 3, 5, 6, 7, 9, 11, 12, 13, 16]
-  expect sim.bytes_allocated(() => { _ = primes.pad((1 << 32) - 1, radices) }) < 400_000
-  expect sim.bytes_allocated(() => { _ = primes.pad_even((1 << 32) - 1, radices) }) < 400_000
-  expect sim.bytes_allocated(() => { _ = primes.trim((1 << 32) - 1, radices) }) < 400_000
+  expect sim.bytes_allocated(() => { _ = primes.pad((1 << 32) - 1, hard_ten) }) < 400_000
+  expect sim.bytes_allocated(() => { _ = primes.pad_even((1 << 32) - 1, hard_ten) }) < 400_000
+  expect sim.bytes_allocated(() => { _ = primes.trim((1 << 32) - 1, hard_ten) }) < 400_000
 }
 
 test "padding or trimming the largest number takes under 15 MB" {

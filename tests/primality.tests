@@ -1,7 +1,6 @@
 import primes
+import ./inputs { top }
 import ./plain
-
-const top = u64.max_value()
 
 test "every small number gets trial division's answer" {
   for n in u64(0)..30_000 { expect primes.is_prime(n) == plain.is_prime(n) }

@@ -1,8 +1,7 @@
 import primes
 import sim
+import ./inputs { top }
 import ./plain
-
-const top = u64.max_value()
 
 expect primes.between(0, 30).list() == [2, 3, 5, 7, 11, 13, 17, 19, 23, 29]
 expect primes.between(0, 1_000_000).count() == 78_498

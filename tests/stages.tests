@@ -1,7 +1,7 @@
 import primes { BadRadix, Zero }
 import sim
+import ./inputs { Radix, every_radix, hard_ten, picked_by, scatter, top, usual }
 import ./plain
-import ./radices { Radix, every_radix, picked_by, usual }
 
 fn split(length: u64, radices: [u64]) -> (List<u64>, List<u64>) {
   found = primes.split(length, radices)
@@ -19,7 +19,7 @@ expect split(10_007, usual) == ([], [10_007])
 expect split(10_816, [31, 13, 26]) == ([26, 26], [2, 2, 2, 2])
 expect split(7_776, [32, 6, 6, 27, 4, 9]) == ([9, 27, 32], [])
 expect split(1 << 63, [2]) == (List.filled(63, u64(2)), [])
-expect split(u64.max_value(), [3, 5, 15, 17]) == ([15, 17], [257, 641, 65_537, 6_700_417])
+expect split(top, [3, 5, 15, 17]) == ([15, 17], [257, 641, 65_537, 6_700_417])
 
 expect split(18_401_055_938_125_660_800, every_radix)
   == ([13, 17, 19, 21, 21, 22, 23, 24, 24, 25, 29, 31], [37, 41])
@@ -27,10 +27,10 @@ expect split(18_401_055_938_125_660_800, every_radix)
 expect split(0, usual) fails Zero {}
 
 test "the first bad radix is refused, even for zero" {
-  length: u64 = each(0, 1, 8, u64.max_value())
+  length: u64 = each(0, 1, 8, top)
   expect split(length, [2, 33, 1]) fails BadRadix { radix: 33 }
 
-  radix: u64 = each(0, 1, 33, 258, u64.max_value())
+  radix: u64 = each(0, 1, 33, 258, top)
   expect split(length, [radix]) fails BadRadix { radix }
 }
 
@@ -43,7 +43,7 @@ test "small lengths get the best of all choices" (mask: u32) {
 
 // These radices overlap the most, so greedy choices go wrong and ties are common.
 test "any radices made of twos and threes get the best of all choices" (mask: u32) {
-  radices = picked_by(mask *% 0x9e37_79b9).filter(radix => plain.fits(radix, [2, 3]))
+  radices = picked_by(u32.wrap(scatter(mask))).filter(radix => plain.fits(radix, [2, 3]))
   for length in primes.divisors(512 * 243) {
     expect split(length, radices) == plain.split(length, radices)
   }
@@ -59,6 +59,5 @@ test "long lengths get the best of all choices" (five: [Radix; 5], picks: [u8; 1
 
 // No other length below 2^32 has as many divisors that radices up to 16 can make.
 test "splitting a length below 2^32 takes under 1 MB" {
-  radices: List<u64> = [2, 3, 5, 6, 7, 9, 11, 12, 13, 16]
-  expect sim.bytes_allocated(() => { _ = primes.split(3_632_428_800, radices) }) < 1_000_000
+  expect sim.bytes_allocated(() => { _ = primes.split(3_632_428_800, hard_ten) }) < 1_000_000
 }
