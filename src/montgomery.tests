@@ -1,12 +1,13 @@
+import ../tests/plain
+
 fn expect_exact(n: u64, a: u64, b: u64) {
   modulus = Modulus(n)
   (x, y) = (modulus.form_of(a), modulus.form_of(b))
-  product = (a.mul_high(b) % n).div_wide(a *% b, n).1
 
   expect modulus.one == modulus.form_of(1)
   expect modulus.add(x, y) == modulus.form_of(u64((i128(a) + b) % n))
   expect modulus.subtract(x, y) == modulus.form_of(u64((i128(a) - b).floor_mod(n)))
-  expect modulus.multiply(x, y) == modulus.form_of(product)
+  expect modulus.multiply(x, y) == modulus.form_of(plain.multiply_modulo(a, b, n))
 }
 
 test "sums, differences and products match wide arithmetic" (n: u64, a: u64, b: u64) {

@@ -21,6 +21,13 @@ pub fn primes_between(low: u64, high: u64) -> List<u64> {
 
 pub fn multiply_modulo(a: u64, b: u64, n: u64) -> u64 { (a.mul_high(b) % n).div_wide(a *% b, n).1 }
 
+pub fn power_modulo(base: u64, exponent: u64, n: u64) -> u64 {
+  if exponent == 0 { return 1 }
+  half = power_modulo(base, exponent / 2, n)
+  square = multiply_modulo(half, half, n)
+  if exponent % 2 == 0 { square } else { multiply_modulo(square, base, n) }
+}
+
 pub fn factors(n: u64) -> List<u64> {
   var found = List<u64>(), rest = n, divisor: u64 = 2
   while divisor <= rest / divisor {
