@@ -3,6 +3,8 @@ import sim
 import ./inputs { Radix, every_radix, hard_ten, picked_by, scatter, top, usual }
 import ./plain
 
+// Padding.
+
 expect primes.pad(10_007, usual) == 10_080
 expect primes.pad(44_100, usual) == 44_100
 expect primes.pad(0, usual) == 1 and primes.pad(0, []) == 1
@@ -12,7 +14,10 @@ expect primes.pad(2, []) is none
 expect primes.pad((1 << 63) + 1, [2]) is none
 expect primes.pad((1 << 63) + 1, [3]) == 12_157_665_459_056_928_801
 expect primes.pad(top, [2, 3, 5]) is none
+expect primes.pad(1_000_001, every_radix) == 1_000_065
 expect primes.pad(10_000_000_000_000_000_001, every_radix) == 10_000_000_828_125_000_000
+
+// Padding to an even length.
 
 expect primes.pad_even(10_007, usual) == 10_080
 expect primes.pad_even(44_100, usual) == 44_100
@@ -22,7 +27,6 @@ expect primes.pad_even(120, [5, 2, 5, 3]) == 120 and primes.pad_even(121, [5, 2,
 expect primes.pad_even(6_500, [2, 3]) == 6_912
 expect primes.pad_even(205_891_132_094_649, [2, 3, 5]) == 205_993_652_343_750
 expect primes.pad_even(1_000_001, every_radix) == 1_000_188
-expect primes.pad(1_000_001, every_radix) == 1_000_065
 
 test "an odd padded length gives way to the next even one" {
   n: u64 = each(11_000, 11_025)
@@ -54,6 +58,19 @@ test "there's no even length past the last that a u64 holds, though an odd one m
   expect primes.pad_even(odd, [3, 26]) is none
 }
 
+test "small numbers get the next even length that fits" (mask: u32) {
+  radices = picked_by(mask)
+  var from: u64 = 0
+  for even in u64(2)..150 by 2 {
+    if plain.fits(even, radices) {
+      for n in from..=even { expect primes.pad_even(n, radices) == even }
+      from = even + 1
+    }
+  }
+}
+
+// Trimming.
+
 expect primes.trim(10_007, usual) == 10_000
 expect primes.trim(44_100, usual) == 44_100
 expect primes.trim(0, usual) is none
@@ -62,6 +79,8 @@ expect primes.trim(24, [4, 6]) == 24 and primes.trim(12, [4, 6]) == 6
 expect primes.trim(2, []) == 1
 expect primes.trim(top, [2, 3, 5]) == 18_432_000_000_000_000_000
 expect primes.trim(top, every_radix) == 18_446_741_872_289_280_000
+
+// The calls together.
 
 test "26 makes lengths together with 13, though 2 isn't a radix" {
   radices: List<u64> = [31, 13, 26]
@@ -94,17 +113,6 @@ test "small numbers get the nearest length that fits" (mask: u32) {
     }
 
     expect primes.trim(n, radices) == below
-  }
-}
-
-test "small numbers get the next even length that fits" (mask: u32) {
-  radices = picked_by(mask)
-  var from: u64 = 0
-  for even in u64(2)..150 by 2 {
-    if plain.fits(even, radices) {
-      for n in from..=even { expect primes.pad_even(n, radices) == even }
-      from = even + 1
-    }
   }
 }
 

@@ -3,6 +3,8 @@ import sim
 import ./inputs { top }
 import ./plain
 
+// The primes that a range gives.
+
 expect primes.between(0, 30).list() == [2, 3, 5, 7, 11, 13, 17, 19, 23, 29]
 expect primes.between(0, 1_000_000).count() == 78_498
 expect primes.between(top - 100, top).list() == [top - 94, top - 82, top - 58]
@@ -60,6 +62,8 @@ test "a copy of a range goes on from the same place, and leaves the original the
   expect range.next() == 11
 }
 
+// What a range costs.
+
 test "counting millions of primes takes under 5 MB" {
   set_time_limit(120s)
   var count = 0
@@ -77,27 +81,42 @@ test "the first prime of a wide range takes under 4 kB, at any height" {
   expect allocated < 4000
 }
 
-test "the widest range says at once what it has, and its last prime" {
-  range = primes.between(0, top)
-  expect range.has(2) and range.has(18_446_744_073_709_551_557)
-  expect range.last() == 18_446_744_073_709_551_557
-  for n in [u64(0), 1, 4, 3_825_123_056_546_413_051, top] { expect not range.has(n) }
-}
+// What a range says of itself. The wide ones would never answer if they went through their primes.
 
-test "a wide range has no prime past its end" {
-  expect primes.between(0, 10_000_000_000).last() == 9_999_999_967
+test "a new range has its primes and nothing else, and knows the last" {
+  widest = primes.between(0, top)
+  expect widest.has(2) and widest.has(18_446_744_073_709_551_557)
+  for n in [u64(0), 1, 4, 3_825_123_056_546_413_051, top] { expect not widest.has(n) }
+  expect widest.last() == 18_446_744_073_709_551_557
+
+  // These end just short of a prime.
   expect not primes.between(0, 10_000_000_000).has(10_000_000_019)
+  expect primes.between(0, 10_000_000_000).last() == 9_999_999_967
   expect primes.between(0, 18_446_744_073_709_551_556).last() == 18_446_744_073_709_551_533
 }
 
-test "a wide range no longer has the primes that were taken" {
-  var range = primes.between(0, top)
-  for _ in 0..5 { _ = range.next() }
-  expect range.has(13) and not range.has(2) and not range.has(11)
-  expect range.last() == 18_446_744_073_709_551_557
+test "an empty range has nothing, and no last prime" {
+  (low, high) = each((u64(24), u64(28)), (0, 1), (101, 89))
+  range = primes.between(low, high)
+  expect range.last() is none and not range.has(23) and not range.has(97)
+  expect range.count() == 0
 }
 
-test "any range answers at once, wherever it has got to" (ends: (u64, u64), taken: u8, seed: u64) {
+test "asking doesn't advance a range, and what was taken no longer counts" {
+  var narrow = primes.between(89, 101)
+  expect narrow.next() == 89
+  expect narrow.has(97) and narrow.has(101) and not narrow.has(89)
+  expect narrow.last() == 101 and (copy narrow).count() == 2
+  expect narrow.next() == 97 and narrow.next() == 101
+  expect not narrow.has(101) and narrow.last() is none and (copy narrow).count() == 0
+
+  var widest = primes.between(0, top)
+  for _ in 0..5 { _ = widest.next() }
+  expect widest.has(13) and not widest.has(2) and not widest.has(11)
+  expect widest.last() == 18_446_744_073_709_551_557
+}
+
+test "any range's answers match the primality test's" (ends: (u64, u64), taken: u8, seed: u64) {
   low = each(ends.0, ~ends.0)
   high = each(ends.1, ~ends.1)
   var range = primes.between(low, high), latest: u64 = 0
@@ -110,22 +129,6 @@ test "any range answers at once, wherever it has got to" (ends: (u64, u64), take
       expect range.has(n) == (low <= n <= high and n > latest and primes.is_prime(n))
     }
   }
-}
-
-test "asking doesn't advance a range, and what was taken no longer counts" {
-  var range = primes.between(89, 101)
-  expect range.next() == 89
-  expect range.has(97) and range.has(101) and not range.has(89)
-  expect range.last() == 101 and (copy range).count() == 2
-  expect range.next() == 97 and range.next() == 101
-  expect not range.has(101) and range.last() is none and (copy range).count() == 0
-}
-
-test "an empty range has nothing, and no last prime" {
-  (low, high) = each((u64(24), u64(28)), (0, 1), (101, 89))
-  range = primes.between(low, high)
-  expect range.last() is none and not range.has(23) and not range.has(97)
-  expect range.count() == 0
 }
 
 test "has, last and count can be called as Iterator's methods are" {
