@@ -28,7 +28,7 @@ pub fn divisors(factors: [u64]) -> List<u64> {
   for i, prime in factors {
     invariant 0 <= newest <= found.size
     invariant every divisor in found { divisor > 0 and product(factors[..i]) % divisor == 0 }
-    invariant if are_sorted_primes(factors) { is_stage(factors, i, found, newest) }
+    invariant if are_sorted_primes(factors) { lists_divisors_so_far(factors, i, found, newest) }
 
     proof products.prefix_grows(factors, i)
 
@@ -44,7 +44,9 @@ pub fn divisors(factors: [u64]) -> List<u64> {
       found.push(exact_product(found[at], prime))
     }
 
-    proof if are_sorted_primes(factors) { next_stage(factors, i, earlier, earlier_newest, found) }
+    proof if are_sorted_primes(factors) {
+      next_factor_adds_divisors(factors, i, earlier, earlier_newest, found)
+    }
   }
 
   found.sort()

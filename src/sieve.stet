@@ -248,7 +248,7 @@ fn Primes.sieve_segment(edit self, start: u64) {
   prove every n: u64 {
     if @segment.has(n) and n <= @certain_to { is_true_prime(n) }
   } by {
-    survivor_is_prime(n, depth)
+    uncaught_is_prime(n, depth)
   }
 }
 

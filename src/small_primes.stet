@@ -35,7 +35,7 @@ pub proof fn none_is_skipped(i: Int) {
   claim is_true_prime(odd_primes[i].value)
   claim every n in odd_primes[i].value + 1..tried_up_to(i + 1) { not is_true_prime(n) }
 
-  table_is_exact()
+  table_lists_odd_primes()
 }
 
 fn find_odd_primes() -> List<SmallPrime> {

@@ -45,10 +45,10 @@ proof fn landing_is_exact(first: Int, prime: Int, i: Int) {
   spec offset = prime / turn_size * spokes[i] + landing.turns[i] - first % prime
   claim is_offset(if offset < 0 { offset + prime } else { offset }, first, prime, i)
 
-  table_is_exact(prime, i)
+  landing_matches_product(prime, i)
 }
 
-proof fn table_is_exact(prime: Int, i: Int) {
+proof fn landing_matches_product(prime: Int, i: Int) {
   require prime > 0, 0 <= i < 8
 
   spec within = prime % turn_size
@@ -107,7 +107,7 @@ proof fn next_spoke(
   claim is_crossed_off(after, before, first, prime, at, i + 1)
 
   spec cleared = prime * spokes[i] % turn_size
-  table_is_exact(prime, i)
+  landing_matches_product(prime, i)
   prove every n: u64 {
     is_marked(after, first, n)
         == (is_marked(turns, first, n) and not is_done(n, first, prime, at, i + 1))

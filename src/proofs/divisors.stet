@@ -4,7 +4,7 @@ part of arithmetic
 
 // After i factors, the list has their product's divisors. Those that the last factor added come at
 // the end, from `newest` on.
-spec fn is_stage(factors: [u64], i: Int, found: [u64], newest: Int) -> Bool {
+spec fn lists_divisors_so_far(factors: [u64], i: Int, found: [u64], newest: Int) -> Bool {
   opaque
 
   require 0 <= i <= factors.size
@@ -50,7 +50,7 @@ proof fn repeat_divides_product(factors: [u64], i: Int) {
 // Multiplying a divisor gives a new one exactly when it comes from `start` on.
 proof fn multiple_is_new(factors: [u64], i: Int, earlier: [u64], newest: Int, at: Int) {
   require are_sorted_primes(factors), 0 <= i < factors.size, 0 <= at < earlier.size
-  require is_stage(factors, i, earlier, newest), earlier[at] > 0
+  require lists_divisors_so_far(factors, i, earlier, newest), earlier[at] > 0
 
   spec start = if i > 0 and factors[i] == factors[i - 1] { newest } else { 0 }
   claim (product(factors[..i]) % (earlier[at] * factors[i]) != 0) == (at >= start)
@@ -66,17 +66,23 @@ proof fn divisor_is_listed(list: [u64], n: Int, divisor: u64) {
   claim list.has(divisor)
 }
 
-proof fn next_stage(factors: [u64], i: Int, earlier: [u64], newest: Int, found: [u64]) {
+proof fn next_factor_adds_divisors(
+  factors: [u64],
+  i: Int,
+  earlier: [u64],
+  newest: Int,
+  found: [u64],
+) {
   require are_sorted_primes(factors), 0 <= i < factors.size
 
   spec (before, prime) = (product(factors[..i]), factors[i])
   spec start = if i > 0 and prime == factors[i - 1] { newest } else { 0 }
 
-  require is_stage(factors, i, earlier, newest)
+  require lists_divisors_so_far(factors, i, earlier, newest)
   require every divisor in earlier { divisor > 0 and before % divisor == 0 }
   require extends_by_multiples(found, earlier, start, earlier.size, prime)
 
-  claim is_stage(factors, i + 1, found, earlier.size)
+  claim lists_divisors_so_far(factors, i + 1, found, earlier.size)
 
   prove every at in earlier.size..found.size { found[at] > 0 and before % found[at] != 0 } by {
     multiple_is_new(factors, i, earlier, newest, at - earlier.size + start)

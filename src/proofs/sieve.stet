@@ -63,7 +63,7 @@ proof fn hits_composites(segment: Segment, prime: u64, from: Int, to: Int) {
   }
 }
 
-proof fn survivor_is_prime(n: u64, depth: Int) {
+proof fn uncaught_is_prime(n: u64, depth: Int) {
   require n >= least_prime, n % 2 != 0, n % 3 != 0, n % 5 != 0
   require depth >= 0, n <= depth * (depth + 2), not is_caught(n, depth)
   claim is_true_prime(n)

@@ -19,7 +19,7 @@ proof fn inverse_finds_quotient(n: u64, value: u64, inverse: u64) {
   }
 }
 
-proof fn table_is_exact() { claim lists_odd_primes(odd_primes, limit) }
+proof fn table_lists_odd_primes() { claim lists_odd_primes(odd_primes, limit) }
 
 // The table has the odd primes below `end`, in ascending order, and nothing else.
 spec fn lists_odd_primes(table: [SmallPrime], end: Int) -> Bool {
