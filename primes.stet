@@ -8,12 +8,12 @@ must not panic
 import ./src/arithmetic
 import ./src/definitions {
   Choice, are_allowed, are_from, coprime_count, fits, has_divisors_once, is_as_good, is_choice,
-  is_first_bad_radix, is_probable_prime, is_strictly_ascending, is_true_prime, twelve_bases_suffice,
+  is_first_bad_radix, is_probable_prime, is_strictly_ascending, is_true_prime, product, repeated,
+  twelve_bases_suffice,
 }
 import ./src/factoring
 import ./src/lengths
 import ./src/primality
-import ./src/products { product }
 import ./src/proofs/fermat
 import ./src/proofs/fitting
 import ./src/radix { Radix }
@@ -121,7 +121,7 @@ pub fn factors(n: u64) -> List<u64> fails Zero {
 // Each power's prime, as many times as its exponent says.
 spec fn spelled_out(powers: [PrimePower]) -> [u64] {
   last = powers.last() else return []
-  spelled_out(powers[..powers.size - 1]) + products.repeated(last.prime, last.exponent)
+  spelled_out(powers[..powers.size - 1]) + repeated(last.prime, last.exponent)
 }
 
 // Returns each of n's prime factors once, in ascending order, with the number of times it occurs.

@@ -3,10 +3,10 @@
 
 part proofs/divisors
 
-import ./definitions { coprime_count, has_divisors_once, is_true_prime }
-import ./products { product }
+import ./definitions { coprime_count, has_divisors_once, is_true_prime, product }
 import ./proofs/coprimes
 import ./proofs/divisibility
+import ./proofs/products
 
 // What keeps the arithmetic here from overflowing.
 spec fn are_factors(factors: [u64]) -> Bool {

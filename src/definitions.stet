@@ -1,8 +1,6 @@
 // What the claims mean by a prime, and by a length that fits, written as a textbook would. Nothing
 // here is compiled, and nothing here may call the code that it's used to judge.
 
-import ./products { product }
-
 // Slow trial division.
 pub spec fn is_true_prime(n: Int) -> Bool {
   n >= 2 and every divisor in 2..n { n % divisor != 0 }
@@ -47,6 +45,17 @@ pub spec fn twelve_bases_suffice() -> Bool {
   every n: u64 {
     if is_probable_prime(n) { is_true_prime(n) }
   }
+}
+
+pub spec fn product(numbers: [u64]) -> Int {
+  claim result >= 0
+
+  last = numbers.last() else return 1
+  product(numbers[..numbers.size - 1]) * last
+}
+
+pub spec fn repeated(number: u64, count: Int) -> [u64] {
+  if count <= 0 { [] } else { repeated(number, count - 1) + [number] }
 }
 
 // Each of n's divisors is in the list, and nothing is there twice.

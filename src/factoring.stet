@@ -1,10 +1,10 @@
 // Factors a number: first by trial division for the small primes, and then by Pollard's rho.
 
-import ./definitions { is_probable_prime, is_true_prime }
+import ./definitions { is_probable_prime, is_true_prime, product }
 import ./primality
-import ./products { product }
 import ./proofs/divisibility { has_no_factor_below }
 import ./proofs/fermat
+import ./proofs/products
 import ./rho
 import ./small_primes
 
@@ -76,7 +76,7 @@ fn split_into_primes(n: u64, edit found: List<u64>) {
     proof if is_true_prime(part) { fermat.primes_pass(part) }
     is_prime = part < small_primes.limit * small_primes.limit or primality.is_prime(part)
     if not is_prime and rho.find_divisor(part) is some(divisor) {
-      proof products.odd_has_odd_factors(divisor, part / divisor)
+      proof divisibility.odd_has_odd_factors(divisor, part / divisor)
       proof products.product_of_push(pending + [divisor], part / divisor)
       prove part / divisor >= 3 and divisor + part / divisor < part
       proof divisibility.cofactor_divides(divisor, part)

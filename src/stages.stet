@@ -4,9 +4,9 @@ part proofs/stages
 
 import ./definitions {
   Choice, are_from, has_divisors_once, is_as_good, is_ascending, is_choice, is_strictly_ascending,
-  wins_tie,
+  product, wins_tie,
 }
-import ./products { product }
+import ./proofs/products
 import ./radix { Radix }
 
 // Some stages, and the length that they multiply to.

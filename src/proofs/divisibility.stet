@@ -22,6 +22,10 @@ pub proof fn cofactor_divides(divisor: Int, n: Int) {
   claim 1 <= n / divisor <= n and divisor * (n / divisor) == n and n % (n / divisor) == 0
 }
 
+pub proof fn odd_has_odd_factors(a: u64, b: u64) {
+  claim if (a * b) % 2 == 1 { a % 2 == 1 and b % 2 == 1 }
+}
+
 pub proof fn multiple_is_ignored(a: Int, times: Int, n: Int) {
   require a >= 0, n > 0, a + times * n >= 0
   claim (a + times * n) % n == a % n

@@ -1,7 +1,7 @@
 // Lemmas about the lengths that fit.
 
-import ../definitions { Choice, are_allowed, are_from, fits, is_as_good, is_choice }
-import ../products { product }
+import ../definitions { Choice, are_allowed, are_from, fits, is_as_good, is_choice, product }
+import ./products
 
 pub proof fn multiple_fits(length: Int, radix: u64, radices: [u64]) {
   require fits(length, radices), radices.has(radix), radix >= 2

@@ -1,15 +1,6 @@
-// The product of a list, for claims, and the lemmas about it. Nothing here is compiled.
+// Lemmas about the product of a list.
 
-pub spec fn product(numbers: [u64]) -> Int {
-  claim result >= 0
-
-  last = numbers.last() else return 1
-  product(numbers[..numbers.size - 1]) * last
-}
-
-pub spec fn repeated(number: u64, count: Int) -> [u64] {
-  if count <= 0 { [] } else { repeated(number, count - 1) + [number] }
-}
+import ../definitions { product }
 
 pub proof fn product_of_push(numbers: [u64], last: u64) {
   claim product(numbers + [last]) == product(numbers) * last
@@ -33,10 +24,6 @@ pub proof fn order_is_ignored(a: [u64], b: [u64]) {
     product_without(b, i)
     order_is_ignored(a[..a.size - 1], b.without(i))
   }
-}
-
-pub proof fn odd_has_odd_factors(a: u64, b: u64) {
-  claim if (a * b) % 2 == 1 { a % 2 == 1 and b % 2 == 1 }
 }
 
 // Taking one more factor multiplies the product by it, and never passes the whole product.
