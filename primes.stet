@@ -1,4 +1,6 @@
-// Primes, factors, divisors and totients, exact for every u64.
+// Tests primes, lists those in a range, and finds a number's factors, divisors and totient. It also
+// pads or trims a transform's length to fit its radices, and splits that length into stages. Every
+// answer is exact for every u64.
 
 pub module
 

@@ -18,7 +18,11 @@ fn as_powers(n: u64) -> Text {
 
 fn main() {
   Console.print("A table for 1000 entries gets {table_capacity(1000)} slots.")
-  Console.print("A transform of length 44100 has the stages {primes.factors(44_100)}.")
+
+  // This transform has code for stages of these four sizes.
+  plan = primes.split(44_100, [2, 3, 5, 7])
+  Console.print("A transform of length 44100 has the stages {plan.stages}.")
+
   Console.print("28 has the divisors {primes.divisors(28)} and the totient {primes.totient(28)}.")
 
   top = u64.max_value()

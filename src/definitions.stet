@@ -1,5 +1,6 @@
-// What the claims mean by a prime, and by a length that fits, written as a textbook would. Nothing
-// here is compiled, and nothing here may call the code that it's used to judge.
+// What the claims mean by a prime, by a number's factors, divisors and totient, by a length that
+// fits and by its best stages, written as a textbook would. Nothing here is compiled, and nothing
+// here may call the code that it's used to judge.
 
 // Slow trial division.
 pub spec fn is_true_prime(n: Int) -> Bool {
