@@ -1,58 +1,73 @@
 # primes
-Exact primality testing, factorisation, divisors and totients for every `u64`, and a segmented sieve
-for the primes in a range. It also chooses a transform's length, and splits it into stages. It's a
-Stet package. Add it to your project with `stet add PATH/TO/THIS/FOLDER local/primes`, and then:
+This is a Stet package for questions about primes, and its answers are exact for every `u64`. It
+tells you whether a number is prime, and finds its factors, its divisors and its totient. It lists
+the primes in a range, and picks a prime capacity for a hash table. For a signal processor, it also
+chooses a transform's length, and splits that length into stages.
+
+## Getting started
+Add the package to your project with `stet add PATH/TO/THIS/FOLDER local/primes`. Then put this
+program in src/main.stet, and start it with `stet run`.
 
 ```stet
 import local/primes
 
 fn main() {
-  Console.print("{primes.is_prime(18_446_744_073_709_551_557)}")  // true
-  Console.print("{primes.factors(44_100)}")  // [2, 2, 3, 3, 5, 5, 7, 7]
-  Console.print("{primes.divisors(28)} {primes.totient(28)}")  // [1, 2, 4, 7, 14, 28] 12
-
-  if primes.at_least(1000) is some(capacity) { Console.print("{capacity}") }  // 1009
-  for prime in primes.between(89, 101) { Console.print("{prime}") }  // 89, 97 and 101
-
-  radices: List<u64> = [2, 3, 4, 5, 7, 8]
-  Console.print("{primes.trim(10_007, radices) == 10_000}")  // true
-  if primes.pad(10_007, radices) is some(length) {
-    split = primes.split(length, radices)
-    Console.print("{length} {split.stages} {split.leftover_primes}")  // 10080 [3, 3, 4, 5, 7, 8] []
+  for n in [u64(44_100), 18_446_744_073_709_551_557] {
+    if primes.is_prime(n) {
+      Console.print("{n} is prime.")
+    } else {
+      Console.print("{n} has the factors {primes.factors(n)}.")
+    }
   }
 
-  // Real samples are taken in pairs, and `pad` would give 11025 here.
-  if primes.pad_even(11_000, radices) is some(length) { Console.print("{length}") }  // 11200
+  for prime in primes.between(89, 101) { Console.print("{prime} is in the range.") }
+
+  // A transform with code for these sizes of stage has 10,007 samples to work on.
+  radices: List<u64> = [2, 3, 4, 5, 7, 8]
+  if primes.pad(10_007, radices) is some(length) {
+    Console.print("Pad to {length}, in the stages {primes.split(length, radices).stages}.")
+  }
 }
 ```
 
+It prints this:
+
+```text
+44100 has the factors [2, 2, 3, 3, 5, 5, 7, 7].
+18446744073709551557 is prime.
+89 is in the range.
+97 is in the range.
+101 is in the range.
+Pad to 10080, in the stages [3, 3, 4, 5, 7, 8].
+```
+
+There's a longer example in demo/main.stet.
+
+## The calls
+Every list and range comes in ascending order, with any repeats side by side.
+
+### Primes and factors
 | Call | What it returns |
 |-|-|
 | `is_prime(n)` | Whether n is prime. Zero and one aren't. |
 | `at_least(n)`, `at_most(n)` | The nearest prime on that side, which may be n. It's none if no `u64` is one. |
-| `between(low, high)` | An iterator over the primes from low to high, including both. It's empty if low is above high. Use `for`, `list()` or `count()`. |
 | `factors(n)` | The prime factors, with repeats. One has none. |
 | `prime_powers(n)` | Each prime factor once, as `PrimePower { prime, exponent }`. |
 | `divisors(n)` | Every divisor, from 1 to n. |
 | `totient(n)` | How many of the numbers from 1 to n share no prime factor with n. |
 
-Everything comes in ascending order. The last four calls fail with `Zero` if n is 0.
-demo/main.stet is a longer example.
+The last four calls fail with `Zero` if n is 0.
+
+### Ranges
+`between(low, high)` returns an iterator over the primes from low to high, including both. It's empty
+if low is above high. Loop over it with `for`, or call `list()` or `count()`. It finds primes as you
+ask for them, in a few megabytes, so even `between(n, u64.max_value())` is cheap to start.
 
 A range's `has(n)` and `last()` answer at once, however high or wide it is. They speak only of the
 primes that it has still to give, and don't advance it. Its other methods, such as `count()`, go
-through its primes one by one. So do `has` and `last` in code that's generic over `Iterator`, since
-that always gets std's versions.
+through its primes one by one.
 
-A program under `must not panic` can use every call. It can count any range, and divide by a range's
-primes without testing them. Two things may still be refused there: std's `count()`, which is the one
-that generic code gets, and dividing by an untested number from `divisors`, `totient` or `split`.
-
-A program under `must terminate` can't rely on being able to loop over a range. Stet accepts such a
-loop today, but the package doesn't promise that. For a `claim terminates` on one, give it the
-`decreases` that proved.stet does.
-
-## Transform lengths
+### Transform lengths
 A transform's *radices* are the sizes of stage that it has code for. Each is from 2 to 32, and
 needn't be prime. Their order and repeats make no difference, and there may be none. A length *fits*
 if it's a product of the radices, each used any number of times. One always fits, and zero never
@@ -61,9 +76,9 @@ does. With radices 4 and 6, 24 fits and 12 doesn't.
 | Call | What it returns |
 |-|-|
 | `pad(n, radices)` | The least length that fits and is n or more. It's none if no `u64` is one. |
-| `pad_even(n, radices)` | The least even length that fits and is n or more, so it's `pad`'s whenever that's even. It's none if no `u64` is one, as when no radix is even. |
+| `pad_even(n, radices)` | The least even length that fits and is n or more, so it's `pad`'s whenever that's even. It suits real samples, which are taken in pairs. It's none if no `u64` is one, as when no radix is even. |
 | `trim(n, radices)` | The greatest length that fits and is n or less. It's none for zero. |
-| `split(length, radices)` | `Split { stages, leftover_primes }`, both in ascending order. |
+| `split(length, radices)` | The length's stages and what they leave, as `Split { stages, leftover_primes }`. |
 
 The stages are radices, and multiply to the greatest divisor of the length that fits. They're as few
 as possible. A tie goes to the way whose largest stage is smallest, then its second largest, and so
@@ -73,52 +88,76 @@ none exactly when it fits.
 Given any other radix, all four calls fail with `BadRadix { radix }`, which has the first one, even
 if the number is 0. Otherwise `split` fails with `Zero` if the length is 0.
 
-## How it works, and how fast
-Primality is Miller-Rabin with the first twelve primes as bases. Factoring is trial division below
-1024 and then Pollard's rho, with a fixed series of retries. It never uses random numbers.
+## Limits
+- **Code that's generic over `Iterator`** always gets std's methods in place of a range's own. There
+  `has` and `last` go through the primes one by one.
+- **A program under `must not panic`** can use every call. It can count any range, and divide by a
+  range's primes without testing them. But std's `count()`, which generic code gets, may be refused.
+  So may dividing by an untested number from `factors`, `prime_powers`, `divisors`, `totient` or
+  `split`, and arithmetic that relies on where a padded or trimmed length lies. That depends on what
+  else the program does, such as looping over a range. To be sure, test the number first.
+- **A program under `must terminate`** can't rely on being able to loop over a range. Stet accepts
+  such a loop today, but the package doesn't promise that. For a `claim terminates` on one, give the
+  loop `decreases _rest.steps_left()`, as proved.stet does.
 
-The sieve finds primes as you ask for them, so `between(n, u64.max_value())` is cheap to start. It
-holds at most a 1 MB segment and a 2.2 MB table of the primes below 2^26. Above 2^52, and in ranges
-too narrow to repay a full sieve, Miller-Rabin decides on the numbers that the sieve leaves.
-
-So **a range is eight or nine times slower once it passes 2^52,** which is about 4.5 × 10^15. That's the
-price of small memory. The step is sudden, and the rate then worsens a little more: 10^9 numbers
-take about 5 s just below it, 35 s just above it, 50 s at 10^16 and a minute or more at the top.
-
-`pad` and `trim` list the products of two groups of the radices, and search for the nearest pair.
-`pad_even` makes the same lists, and searches them once for each even radix.
-`split` works out the best stages for each of the length's divisors, from the smallest up.
-
-These times are from bench/main.stet, on one core of a Xeon server. They're for native builds, as is
-every limit on time here and in NOTES.md. A JavaScript build (`--js`, on node) gives the same
-answers, but pads and splits 10 to 20 times more slowly, so the slowest of those calls take 2 or 3
-seconds each. It sieves about 7 times more slowly, and tests or factors a 64-bit number 40 to 100
-times more slowly.
+## Speed and memory
+These figures are for a native build on one core of a Xeon server. The times are from
+bench/main.stet, and those for any radices also take in a search by hand among the lengths with the
+most divisors.
 
 | Work | Time |
 |-|-:|
-| `is_prime` of a random 64-bit number, or of a prime | 0.15 µs, 2.7 µs |
-| `factors` of a random 64-bit number, or of two 32-bit primes | 18 µs, 0.5 ms on average |
+| `is_prime` of a random 64-bit number | 0.15 µs |
+| `is_prime` of a 64-bit prime | 2.7 µs |
+| `factors` of a random 64-bit number, on average | 18 µs |
+| `factors` of two 32-bit primes' product, on average | 0.5 ms |
 | `divisors` of the number that has the most, 184,320 | 11 ms |
-| A range of 10^9 numbers, starting at 0, 10^12 or 10^15 | 0.7 s, 1 s, 3.6 s |
-| A range of 6 × 10^8 numbers, just below 2^52, just above it, or at 10^16 | 2.7 s, 21 s, 30 s |
-| The last 10^8 numbers below 2^64 | 7.6 s |
-| A range's `has` of a 64-bit prime, and its `last` across the widest gap between primes | 2.4 µs, 0.1 ms |
-| The slowest `pad` or `trim`, and `split`, for ten radices up to 16 and a number below 2^32 | 1.5 ms, 0.9 ms |
-| The slowest `pad` or `trim`, and `split`, that was found for any radices and any number | 60 ms, 180 ms |
-| The slowest `pad_even` that was found in each of those two cases | 1.8 ms, 150 ms |
+| A range of 10^9 numbers, from 0 | 0.7 s |
+| The same from 10^12 | 1 s |
+| The same from 10^15 | 3.6 s |
+| The same just below 2^52 | 4.5 s |
+| The same just above 2^52 | 35 s |
+| The same from 10^16 | 50 s |
+| The same just below 2^64 | 76 s |
+| A range's `has` of a 64-bit prime | 2.4 µs |
+| A range's `last`, across the widest gap between primes | 0.1 ms |
+| The slowest `pad` or `trim`, for ten radices up to 16 and a number below 2^32 | 1.5 ms |
+| The slowest `pad_even` for those | 1.8 ms |
+| The slowest `split` for those | 0.9 ms |
+| The slowest `pad` or `trim` that was found, for any radices and any number | 60 ms |
+| The slowest `pad_even` that was found for those | 150 ms |
+| The slowest `split` that was found for those | 180 ms |
 
-The times for any radices also take in a search by hand among the lengths with the most divisors.
-The most memory that a whole process took there was 4.3 MB for `pad`, `pad_even` or `trim`, and
-45 MB for `split`, with the primes up to 31 as its radices.
+The last four ranges' times are scaled up from narrower ones. **A range is about eight times slower
+once it passes 2^52,** which is about 4.5 × 10^15. The step is sudden, and is the price of small
+memory.
+
+A range holds at most a 1 MB segment and a 2.2 MB table of primes. The most memory that a whole
+process took was 4.3 MB for `pad`, `pad_even` or `trim`, and 45 MB for `split`, with the primes up to
+31 as its radices.
+
+Every limit on time, here and in NOTES.md, is for native builds. A JavaScript build (`--js`, on node)
+gives the same answers, but pads and splits 10 to 20 times more slowly, so the slowest of those calls
+take 2 or 3 seconds each. It sieves about 7 times more slowly, and tests or factors a 64-bit number
+40 to 100 times more slowly.
+
+## How it works
+The primality test is Miller-Rabin, with the first twelve primes as its bases. Factoring uses trial
+division below 1024 and then Pollard's rho, with a fixed series of retries and no random numbers.
+
+A range is sieved a segment at a time, by the primes below 2^26. Above 2^52, and in ranges too narrow
+to repay a full sieve, Miller-Rabin decides on the numbers that the sieve leaves.
+
+`pad` and `trim` list the products of two groups of the radices, and search for the nearest pair.
+`pad_even` makes the same lists, and searches them once for each even radix. `split` works out the
+best stages for each of the length's divisors, from the smallest up.
 
 ## What's proved
 One fact is taken from the literature: no composite below 2^64 passes Miller-Rabin for the first
 twelve primes (Sorenson and Webster, 2017). A claim that needs it has it as a condition, named
-`twelve_bases_suffice`. src/definitions.stet has that, and what the claims mean by a prime and
-by a length that fits.
+`twelve_bases_suffice`. That's in src/definitions.stet, with the other terms that the claims use.
 
-For every input, without that fact:
+These are proved for every input, without that fact:
 - Nothing overflows, divides by zero or reads out of range, and every call ends, as does a `for`
   loop over a whole range. How soon isn't proved, and the widest ranges would take centuries.
 - `is_prime` gives exactly the verdict of Miller-Rabin with all twelve bases, and accepts every
@@ -146,7 +185,7 @@ For every input, without that fact:
 - A split's stages and leftover primes multiply back to the length, and each list is in ascending
   order. Every stage is one of the radices, and every leftover is accepted by `is_prime`.
 
-For every input, given that fact:
+These are proved for every input, given that fact:
 - `is_prime` agrees with trial division. So the nearest primes and all factors are prime, and a
   range gives nothing but its primes.
 - Wherever a range has got to, it has just the primes that a loop would go on to see, and its last

@@ -19,10 +19,18 @@ release_prints() {
   printf '%s\n' "$@" | diff - printed.txt
 }
 
-# README.md's example is accepted in a program that mustn't panic.
+# Prints README.md's block of code in the given language.
+readme_block() {
+  sed -n '/^```'"$1"'$/,/^```$/p' "$package/README.md" | grep -v '^```'
+}
+
+# README.md's example prints what it shows, and is accepted in a program that mustn't panic.
+readme_block stet > src/main.stet
+stet run > printed.txt
+readme_block text | diff - printed.txt
 {
   printf 'must not panic\n\n'
-  sed -n '/^```stet$/,/^```$/p' "$package/README.md" | grep -v '^```'
+  readme_block stet
 } > src/main.stet
 stet prove --thorough
 
