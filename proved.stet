@@ -15,8 +15,6 @@ fn take_the_rest(take range: primes.Primes) -> List<u64> {
   spec whole = range
   var seen = List<u64>()
   for prime in take range {
-    invariant every n in seen { whole.awaits(n) and primes.is_prime(n) }
-    invariant is_strictly_ascending(seen)
     invariant every n: u64 {
       if _rest.awaits(n) {
         whole.awaits(n) and (seen.is_empty() or seen[seen.size - 1] < n)

@@ -26,6 +26,7 @@ pub fn divisors(factors: [u64]) -> List<u64> {
 
   var found: List<u64> = [1], newest = 0
   for i, prime in factors {
+    // This keeps the inner loop within the list.
     invariant 0 <= newest <= found.size
     invariant every divisor in found { divisor > 0 and product(factors[..i]) % divisor == 0 }
     invariant if are_sorted_primes(factors) { lists_divisors_so_far(factors, i, found, newest) }

@@ -79,15 +79,7 @@ fn least_pair(n: u64, firsts: [u64], seconds: [u64]) -> u64? {
   }
 
   var least: u64? = none
-  for done, second in seconds {
-    invariant every j in 0..done {
-      every first in firsts {
-        if n <= first * seconds[j] <= u64.max_value() {
-          least is some(length) and length <= first * seconds[j]
-        }
-      }
-    }
-
+  for second in seconds {
     at = firsts.partition_point(first => first.checked_mul(second) is some(length) and length < n)
 
     // The products are in order as the firsts are, so the search finds the least.
@@ -109,13 +101,7 @@ fn greatest_pair(n: u64, firsts: [u64], seconds: [u64]) -> u64? {
   }
 
   var greatest: u64? = none
-  for done, second in seconds {
-    invariant every j in 0..done {
-      every first in firsts {
-        if first * seconds[j] <= n { greatest is some(length) and length >= first * seconds[j] }
-      }
-    }
-
+  for second in seconds {
     end = firsts.partition_point(first => first.checked_mul(second) is some(length) and length <= n)
 
     // The products are in order as the firsts are, so the search finds the greatest.

@@ -87,6 +87,8 @@ pub proof fn same_radices_fit(a: [u64], b: [u64]) {
   require every radix: u64 { a.has(radix) == b.has(radix) }
   claim every length: u64 { fits(length, a) == fits(length, b) } by {
     if fits(length, a) { more_radices_fit(length, a, b) }
+
+    // The other direction is the same.
     if fits(length, b) { more_radices_fit(length, b, a) }
   }
 }

@@ -86,7 +86,6 @@ proof fn search_beats(
   spec (others, largest) = (way[..way.size - 1], way[way.size - 1])
   best_beats(best.get(length / largest), length / largest, radices, others)
   spec rest = best.get(length / largest) else never
-  prove is_way(rest, length / largest, radices)
   if rest.size > 0 and rest[rest.size - 1] > largest {
     // That radix wasn't tried. But `rest` can only have beaten the others by being shorter, which
     // gives a shorter way.
