@@ -133,20 +133,20 @@ once it passes 2^52,** which is about 4.5 × 10^15. The step is sudden, and is t
 memory.
 
 A range holds at most a 1 MB segment and a 2.2 MB table of primes. The most memory that a whole
-process took was 4.3 MB for `pad`, `pad_even` or `trim`, and 45 MB for `split`, with the primes up to
-31 as its radices.
+process took was 4.3 MB for `pad`, `pad_even` or `trim`, and 45 MB for `split`, with the primes up
+to 31 as its radices.
 
-Every limit on time, here and in NOTES.md, is for native builds. A JavaScript build (`--js`, on node)
-gives the same answers, but pads and splits 10 to 20 times more slowly, so the slowest of those calls
-take 2 or 3 seconds each. It sieves about 7 times more slowly, and tests or factors a 64-bit number
-40 to 100 times more slowly.
+Every limit on time, here and in NOTES.md, is for native builds. A JavaScript build (`--js`, on
+node) gives the same answers, but pads and splits 10 to 20 times more slowly, so the slowest of
+those calls take 2 or 3 seconds each. It sieves about 7 times more slowly, and tests or factors a
+64-bit number 40 to 100 times more slowly.
 
 ## How it works
 The primality test is Miller-Rabin, with the first twelve primes as its bases. Factoring uses trial
 division below 1024 and then Pollard's rho, with a fixed series of retries and no random numbers.
 
-A range is sieved a segment at a time, by the primes below 2^26. Above 2^52, and in ranges too narrow
-to repay a full sieve, Miller-Rabin decides on the numbers that the sieve leaves.
+A range is sieved a segment at a time, by the primes below 2^26. Above 2^52, and in ranges too
+narrow to repay a full sieve, Miller-Rabin decides on the numbers that the sieve leaves.
 
 `pad` and `trim` list the products of two groups of the radices, and search for the nearest pair.
 `pad_even` makes the same lists, and searches them once for each even radix. `split` works out the
